@@ -1,0 +1,14 @@
+# Notes
+
+## Open questions about the spec
+- **What is a sample?** The spec speaks of whole-number sums, so a sample is a 32-bit whole number, or missing. A caller with fractions scales them first.
+- **Does a mirror image "agree"?** We say no. A negative correlation shows on the curve, but is never the best delay.
+- **When has a stream forgotten its past?** We take the usual measure: the first delay at which its correlation with itself falls to 1/e.
+
+## Rules that must always hold
+1. At the finest level, my product sums and pair counts are exactly what a direct calculation gives.
+2. A missing sample costs me only the pairs that it's in. It's never read as a zero, and never shifts the samples after it.
+3. I'm never told a best delay that has too few pairs, or doesn't clear my strength threshold.
+4. A constant stream is reported as having no defined correlation, and never gets a number.
+5. A correlation is always between -1 and 1, however large my samples are.
+6. Memory grows with the logarithm of the longest delay, and not at all with the number of samples.
