@@ -5,9 +5,12 @@
 
 pub module
 
+import ./curve { point_at }
 import ./line { Line }
 import ./moments { Reading }
 import ./tally { Tally }
+
+pub type Point = curve.Point
 
 // The number of pairs at one delay in which both samples were present, and the sum of their
 // products.
@@ -40,4 +43,15 @@ pub fn Correlator.exact_sums(self, delay: Int) -> ExactSums? {
   }
 
   ExactSums { pairs: sums.later.count, products: sums.products }
+}
+
+// Returns the correlation at each delay, from the most negative to the most positive.
+pub fn Correlator.curve(self) -> List<Point> {
+  var points = List<Point>()
+  for lag, sums in reverse @backward.sums(@second, @first) {
+    if lag > 0 { points.push(point_at(-lag, sums)) }
+  }
+
+  for lag, sums in @forward.sums(@first, @second) { points.push(point_at(lag, sums)) }
+  points
 }
