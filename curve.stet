@@ -4,23 +4,72 @@
 // a large offset, and would give a constant stream a little variance.
 
 import big { Integer }
-import ./tally { PairSums }
+import ./moments { Moments }
+import ./stream { Stream }
+import ./tally { PairSums, Tally }
 
 pub data Point {
   delay: Int,
+  // How many samples were averaged into each side of a pair. The point blends the delays that are
+  // less than this far from its own.
+  resolution: Int,
   // The number of pairs in which both sides were present.
   pairs: Int,
-  // Pearson's correlation, from -1 to 1. It's none if either stream is constant over the pairs.
+  // How well single samples agree, from -1 to 1. It's on the same scale at every resolution, and is
+  // none if either stream is constant over the pairs.
   correlation: F64?,
+  // How well the averages agree, from -1 to 1. A sharp echo at a long delay is diluted in
+  // `correlation` by the delays around it, but stays strong here. It's none when that is.
+  strength: F64?,
 }
 
-pub fn point_at(delay: Int, sums: PairSums) -> Point {
+// Returns every lag of every level, finest first, so a coarse level repeats the delays below it.
+pub fn measure(tallies: [Tally], earlier: Stream, later: Stream) -> List<Point> {
+  var points = List<Point>()
+  for level, tally in tallies {
+    for lag, sums in tally.sums(earlier.lines[level], later.lines[level]) {
+      points.push(point_at(lag, 1 << level, sums))
+    }
+  }
+
+  points
+}
+
+// Keeps each of `measure`'s delays at just the finest level that reaches it.
+pub fn sharpest(points: [Point]) -> List<Point> {
+  var kept = List<Point>()
+  for point in points {
+    if kept.last() is some(last) and point.delay <= last.delay { continue }
+    kept.push(point)
+  }
+
+  kept
+}
+
+// Returns the points of the other direction, without delay 0, which both directions have.
+pub fn mirrored(points: [Point]) -> List<Point> {
+  points.filter(point => point.delay > 0).map(point => Point { ..point, delay: -point.delay })
+}
+
+fn point_at(lag: Int, resolution: Int, sums: PairSums) -> Point {
   PairSums { products, earlier, later } = sums
-  pairs = later.count
-  shared = covariance(pairs, products, earlier.sum, later.sum)
-  earlier_variance = covariance(pairs, earlier.squares, earlier.sum, earlier.sum)
-  later_variance = covariance(pairs, later.squares, later.sum, later.sum)
-  Point { delay, pairs, correlation: normalized(shared, earlier_variance, later_variance) }
+  shared = covariance(later.count, products, earlier.sum, later.sum)
+  correlation = normalized(shared, variance_of_samples(earlier), variance_of_samples(later))
+
+  // Samples can vary while their averages don't, and then the averages show no agreement.
+  strength = correlation.map(_ => {
+    normalized(shared, variance_of_averages(earlier), variance_of_averages(later)) else 0.0
+  })
+
+  Point { delay: lag * resolution, resolution, pairs: later.count, correlation, strength }
+}
+
+fn variance_of_averages(moments: Moments) -> Integer {
+  covariance(moments.count, moments.squares, moments.sum, moments.sum)
+}
+
+fn variance_of_samples(moments: Moments) -> Integer {
+  covariance(moments.count, moments.squares + moments.spread, moments.sum, moments.sum)
 }
 
 // The covariance, multiplied by the square of the count so that it's a whole number.

@@ -18,6 +18,10 @@ pub type Tally {
 // The sums over the pairs at one lag in which both readings were present.
 pub data PairSums { products: i128, earlier: Moments, later: Moments }
 
+// The number of pairs at one delay in which both samples were present, and the sum of their
+// products.
+pub data ExactSums { pairs: Int, products: i128 }
+
 pub fn Tally.new(size: Size) -> Tally {
   Tally {
     products: List.filled(size, i128(0)),
@@ -43,6 +47,10 @@ pub fn Tally.add(edit self, earlier: Line, later: Line) {
       if not reading.is_present { @unpaired_later[lag].add(now) }
     }
   }
+}
+
+pub fn Tally.exact_sums(self, later: Line, lag: Int) -> ExactSums {
+  ExactSums { pairs: later.total.count - @unpaired_later[lag].count, products: @products[lag] }
 }
 
 // Returns the sums at each lag.

@@ -1,8 +1,11 @@
-import lags { Correlator }
+import lags { Correlator, DelaysPerLevel, MaxDelay, Settings }
+import random
 import ./direct { Samples }
 
+const four_per_level = Settings { max_delay: 20, delays_per_level: 4 }
+
 fn fed(samples: [Samples]) -> Correlator {
-  var correlator = Correlator.new(4)
+  var correlator = Correlator.new(four_per_level)
   for next in samples { correlator.add(next.first, next.second) }
   correlator
 }
@@ -11,12 +14,41 @@ fn correlation_at(correlator: Correlator, delay: Int) -> F64? {
   try correlator.curve().first_where(point => point.delay == delay)?.correlation
 }
 
-test "the curve is Pearson's correlation of the pairs that are present" (samples: List<Samples>) {
+fn expect_direct_curve(samples: [Samples]) {
   for point in fed(samples).curve() {
-    pairs = direct.pairs_at(samples, point.delay)
-    expect point.pairs == pairs.size
-    expect direct.agree(point.correlation, direct.pearson(pairs))
-    if point.correlation is some(correlation) { expect -1.0 <= correlation <= 1.0 }
+    expected = direct.expected(samples, point.delay, point.resolution)
+    expect point.pairs == expected.pairs
+    expect direct.agree(point.correlation, expected.correlation)
+    expect direct.agree(point.strength, expected.strength)
+    if point.correlation is some(correlation) and point.strength is some(strength) {
+      expect correlation.abs() <= strength.abs() <= 1.0
+    }
+  }
+}
+
+test "every level matches a direct calculation" (samples: List<Samples>) {
+  expect_direct_curve(samples)
+}
+
+test "every level matches a direct calculation on longer streams with gaps" (seed: u32) {
+  var rng = random.new(seed)
+  missing = [0.0, 0.02, 0.5, 0.9][rng.below(4)]
+  limit = [1, 1000, 0x8000_0000][rng.below(3)]
+  var samples = List<Samples>()
+  for _ in 0..rng.between(50, 150) {
+    samples.push(Samples {
+      first: if rng.chance(missing) { none } else { i32(rng.below(2 * limit) - limit) },
+      second: if rng.chance(missing) { none } else { i32(rng.below(2 * limit) - limit) },
+    })
+  }
+
+  expect_direct_curve(samples)
+}
+
+test "samples that cancel in every block correlate at 0 there, and aren't called constant" {
+  samples = List.filled_by(100, at => Samples { first: i32(at % 2), second: i32(at % 2) })
+  for point in fed(samples).curve() {
+    if point.resolution > 1 { expect point.correlation == 0.0 and point.strength == 0.0 }
   }
 }
 
@@ -24,7 +56,7 @@ test "a copy correlates at exactly 1 and a mirror image at -1, even on a huge of
   sign = each(1, -1)
   offset = each(0, 2_147_483_000, -2_147_483_000)
   wiggle = [0, 1, 1, 0, 1, 0, 0, 0, 1, 1, 1, 0, 1, 0]
-  var correlator = Correlator.new(4)
+  var correlator = Correlator.new(four_per_level)
   for at in 3..wiggle.size {
     correlator.add(i32(offset + wiggle[at]), i32(offset + sign * wiggle[at - 3]))
   }
@@ -35,12 +67,30 @@ test "a copy correlates at exactly 1 and a mirror image at -1, even on a huge of
 test "a constant stream has no defined correlation" (constant: i32, samples: List<Samples>) {
   flat_first = samples.map(next => Samples { ..next, first: next.first.map(_ => constant) })
   flat_second = samples.map(next => Samples { ..next, second: next.second.map(_ => constant) })
-  expect fed(flat_first).curve().all(point => point.correlation is none)
-  expect fed(flat_second).curve().all(point => point.correlation is none)
+  for point in fed(flat_first).curve() + fed(flat_second).curve() {
+    expect point.correlation is none and point.strength is none
+  }
 }
 
 test "an empty curve has every delay in order, and no correlations" {
   curve = fed([]).curve()
-  expect curve.map(point => point.delay) == [-4, -3, -2, -1, 0, 1, 2, 3, 4]
+  expect curve.map(point => point.delay)
+    == [-32, -24, -16, -12, -8, -6, -4, -3, -2, -1, 0, 1, 2, 3, 4, 6, 8, 12, 16, 24, 32]
+  expect curve[10..].map(point => point.resolution) == [1, 1, 1, 1, 1, 2, 2, 4, 4, 8, 8]
   expect curve.all(point => point.pairs == 0 and point.correlation is none)
+}
+
+test "the curve goes one step past max_delay, in logarithmically many points" {
+  max_delay: MaxDelay = each(1, 3, 4, 15, 16, 17, 1000, 3_600_000, 1 << 32)
+  delays_per_level: DelaysPerLevel = each(4, 5, 16)
+  curve = Correlator.new(Settings { max_delay, delays_per_level }).curve()
+
+  last = curve[curve.size - 1]
+  expect last.delay == max_delay.round_up(last.resolution) + last.resolution
+  expect curve.size <= (delays_per_level + 1) * (max_delay.bit_width() + 1)
+  for at in 1..curve.size {
+    expect 0
+      < curve[at].delay - curve[at - 1].delay
+      <= max(curve[at].resolution, curve[at - 1].resolution)
+  }
 }

@@ -19,14 +19,54 @@ pub fn product_sum(pairs: [(Int, Int)]) -> i128 {
   sum
 }
 
-// Pearson's correlation by the textbook's two passes, or none if either side never changes.
-pub fn pearson(pairs: [(Int, Int)]) -> F64? {
-  (x_start, y_start) = try pairs.first()
-  if pairs.all(pair => pair.0 == x_start) or pairs.all(pair => pair.1 == y_start) { return none }
+// The samples that are present in each whole block of `width` samples.
+fn blocks(stream: [i32?], width: Int) -> List<List<Int>> {
+  List.filled_by(stream.size / width, at => {
+    stream[at * width..(at + 1) * width].filter_map(sample => sample.map(value => Int(value)))
+  })
+}
 
-  xs = centered(pairs.map(pair => F64(pair.0 - x_start)))
-  ys = centered(pairs.map(pair => F64(pair.1 - y_start)))
-  mean_product(xs, ys) / (mean_product(xs, xs) * mean_product(ys, ys)).sqrt()
+pub data Expected { pairs: Int, correlation: F64? = none, strength: F64? = none }
+
+// What the curve should show at a delay. At a resolution of 1, both numbers are Pearson's.
+pub fn expected(samples: [Samples], delay: Int, resolution: Int) -> Expected {
+  seconds = blocks(samples.map(both => both.second), resolution)
+  var xs = List<List<Int>>(), ys = List<List<Int>>()
+  for at, x in blocks(samples.map(both => both.first), resolution) {
+    if seconds.get(at + delay / resolution) is some(y) and not x.is_empty() and not y.is_empty() {
+      xs.push(x)
+      ys.push(y)
+    }
+  }
+
+  if is_constant(xs) or is_constant(ys) { return Expected { pairs: xs.size } }
+  (x_means, x_hidden) = averaged(xs, resolution)
+  (y_means, y_hidden) = averaged(ys, resolution)
+  shared = mean_product(x_means, y_means)
+  x_variance = mean_product(x_means, x_means)
+  y_variance = mean_product(y_means, y_means)
+  Expected {
+    pairs: xs.size,
+    correlation: shared / ((x_variance + x_hidden) * (y_variance + y_hidden)).sqrt(),
+    strength: if shared == 0.0 { 0.0 } else { shared / (x_variance * y_variance).sqrt() },
+  }
+}
+
+fn is_constant(groups: [List<Int>]) -> Bool {
+  groups.all(group => group.all(sample => sample == groups[0][0]))
+}
+
+// Returns the blocks' means, centered, and the mean variance within a block. As README.md says, a
+// block's mean is rounded to a multiple of 1 / width, and its variance to one of 1 / width^2.
+fn averaged(groups: [List<Int>], width: Int) -> (List<F64>, F64) {
+  var means = List<F64>(), variances = List<F64>()
+  for group in groups {
+    scaled = group.map(sample => F64((sample - groups[0][0]) * width))
+    means.push(mean(scaled).round())
+    variances.push(mean_product(centered(scaled), centered(scaled)).round())
+  }
+
+  (centered(means), mean(variances))
 }
 
 fn mean(xs: [F64]) -> F64 {
@@ -42,7 +82,7 @@ fn centered(xs: [F64]) -> List<F64> {
 
 fn mean_product(xs: [F64], ys: [F64]) -> F64 { mean(List.filled_by(xs.size, i => xs[i] * ys[i])) }
 
-// Whether both are none, or differ by no more than the rounding in `pearson`.
+// Whether both are none, or differ by no more than the rounding in `expected`.
 pub fn agree(a: F64?, b: F64?) -> Bool {
   if a is some(x) and b is some(y) { (x - y).abs() < 1e-9 } else { a is none and b is none }
 }
