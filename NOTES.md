@@ -3,6 +3,7 @@
 ## Open questions about the spec
 - **What is a sample?** The spec speaks of whole-number sums, so a sample is a 32-bit whole number, or missing. A caller with fractions scales them first.
 - **Does a mirror image "agree"?** We say no. A negative correlation shows on the curve, but is never the best delay.
+- **Which strength has to clear the threshold?** At a coarse level, it's the correlation of the averages. That of single samples would hide a sharp echo at a long delay. Among the points that clear it, the highest correlation of single samples wins.
 - **When has a stream forgotten its past?** We take the usual measure: the first delay at which its correlation with itself falls to 1/e.
 
 ## Rules that must always hold
@@ -12,3 +13,8 @@
 4. A constant stream is reported as having no defined correlation, and never gets a number.
 5. A correlation is always between -1 and 1, however large my samples are.
 6. Memory grows with the logarithm of the longest delay, and not at all with the number of samples.
+
+## Other rules
+- If delays tie for best, the finer one wins, then the shorter, and then the positive one.
+- A best delay needs enough pairs one step to either side of it too. If it lacks them, as the last delay of a level does, the best nearby point of the next level is named, or else it's out of reach.
+- The forgetting time passes over delays that have too few pairs, and draws its straight line across them.

@@ -5,6 +5,7 @@
 
 import big { Integer }
 import ./moments { Moments }
+import ./settings { Settings }
 import ./stream { Stream }
 import ./tally { PairSums, Tally }
 
@@ -21,6 +22,16 @@ pub data Point {
   // How well the averages agree, from -1 to 1. A sharp echo at a long delay is diluted in
   // `correlation` by the delays around it, but stays strong here. It's none when that is.
   strength: F64?,
+}
+
+// Whether a conclusion may rest on this point.
+pub fn is_trusted(point: Point, settings: Settings) -> Bool {
+  point.pairs >= settings.min_pairs and point.correlation is not none
+}
+
+// Whether no point has a correlation, though one has the two pairs that it would take.
+pub fn shows_constant(points: [Point]) -> Bool {
+  points.all(point => point.correlation is none) and points.any(point => point.pairs >= 2)
 }
 
 // Returns every lag of every level, finest first, so a coarse level repeats the delays below it.

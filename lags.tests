@@ -10,3 +10,12 @@ test "a full correlator refuses a sample, and stays as it was" {
   expect correlator.add(5, 7) fails Full { capacity: 0x4000_0000_0000 }
   expect correlator.exact_sums(0) == ExactSums { pairs: 1, products: 6 }
 }
+
+test "a full autocorrelator refuses a sample, and stays as it was" {
+  var correlator = Autocorrelator.new(Settings { max_delay: 1 << 32 })
+  skip_to(edit correlator.samples, correlator.samples.capacity - 1)
+  correlator.add(3)
+
+  expect correlator.add(5) fails Full { .. }
+  expect correlator.exact_sums(0) == ExactSums { pairs: 1, products: 9 }
+}

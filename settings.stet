@@ -6,12 +6,23 @@ pub type MaxDelay = Int where 1 <= it <= 1 << 32
 // With fewer than four, a level would add no delays to those of the level below it.
 pub type DelaysPerLevel = Int where it >= 4
 
+// It takes two pairs to define a correlation.
+pub type MinPairs = Int where it >= 2
+
+pub type MinStrength = F64 where 0.0 <= it <= 1.0
+
 pub data Settings {
   // The longest delay to look for, in samples.
   max_delay: MaxDelay,
   // The finest level has every delay up to this one. Each coarser level averages twice as many
   // samples as the last, and so reaches twice as far.
   delays_per_level: DelaysPerLevel = 16,
+  // No conclusion rests on a delay with fewer pairs than this.
+  min_pairs: MinPairs = 150,
+  // The least strength that a best delay may have. The default is below 0.5, which is what a sharp
+  // echo gives each of two points when it falls halfway between them. Over 150 pairs, it's still
+  // nearly five standard deviations of what unrelated white noise shows.
+  min_strength: MinStrength = 0.4,
 }
 
 // The size of each level's delay lines, finest first. The last level goes one step past max_delay,

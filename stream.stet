@@ -24,6 +24,9 @@ pub fn Stream.new(line_sizes: [Size]) -> Stream {
   }
 }
 
+// Whether the finest level reaches this delay.
+pub fn Stream.has_exact(self, delay: Int) -> Bool { -@lines[0].size < delay < @lines[0].size }
+
 // Returns how many levels got a new reading. They're always the finest ones.
 pub fn Stream.push(edit self, sample: i32?) -> Size {
   require @size < @capacity

@@ -1,0 +1,74 @@
+// Decides at which delay two streams agree best, or why none can be named.
+
+import ./curve { Point, is_trusted, shows_constant }
+import ./settings { Settings }
+
+pub type BestDelay =
+  | found(Point)
+  // A stream never changes where it has partners, so no correlation is defined.
+  | constant
+  // No delay that has a correlation has min_pairs pairs.
+  | too_few_pairs
+  // No delay that has min_pairs pairs reaches min_strength.
+  | too_weak
+  // The best lies at the edge of the delays that have min_pairs pairs, so the real peak may be
+  // further out. It takes more samples or a longer max_delay to tell.
+  | out_of_reach
+
+pub fn best_delay(points: [Point], settings: Settings) -> BestDelay {
+  var best = winner(points, settings) else return why_none_qualifies(points, settings)
+
+  // A point that's missing a neighbor may only be on the way up to the peak. The level above sees
+  // further, so it's asked where the peak is.
+  while not has_neighbors(best, points, settings) {
+    nearby = points.filter(point => is_just_above(point, best))
+    best = winner(nearby, settings) else return :out_of_reach
+  }
+
+  :found(best)
+}
+
+// Strength decides whether a point counts, and correlation decides among those that do. Strength
+// couldn't do both: averaging hides noise, so a coarse point near a peak would beat the peak.
+fn winner(points: [Point], settings: Settings) -> Point? {
+  var best: Point? = none
+  for point in points {
+    if not qualifies(point, settings) { continue }
+    if best is some(leader) and not beats(point, leader) { continue }
+    best = point
+  }
+
+  best
+}
+
+fn has_neighbors(center: Point, points: [Point], settings: Settings) -> Bool {
+  level = points.filter(point => point.resolution == center.resolution)
+  [center.delay - center.resolution, center.delay + center.resolution].all(delay => {
+    level.any(point => point.delay == delay and is_trusted(point, settings))
+  })
+}
+
+// Whether a point is on the next level up from another, and within a step of it.
+fn is_just_above(point: Point, below: Point) -> Bool {
+  point.resolution == 2 * below.resolution and (point.delay - below.delay).abs() <= point.resolution
+}
+
+fn qualifies(point: Point, settings: Settings) -> Bool {
+  is_trusted(point, settings)
+    and point.strength is some(strength)
+    and strength >= settings.min_strength
+}
+
+// A tie goes to the finer point, then to the shorter delay, and then to the positive one.
+fn beats(a: Point, b: Point) -> Bool {
+  if a.correlation is some(mine) and b.correlation is some(theirs) and mine != theirs {
+    return mine > theirs
+  }
+
+  (a.resolution, a.delay.abs(), b.delay) < (b.resolution, b.delay.abs(), a.delay)
+}
+
+fn why_none_qualifies(points: [Point], settings: Settings) -> BestDelay {
+  if shows_constant(points) { return :constant }
+  if points.any(point => is_trusted(point, settings)) { :too_weak } else { :too_few_pairs }
+}

@@ -1,0 +1,165 @@
+import lags { BestDelay, Correlator, Settings }
+import random
+import ./direct { Samples }
+import ./signals { drifting, noise }
+
+fn best_of(first: [i32], second: [i32], settings: Settings) -> BestDelay {
+  var correlator = Correlator.new(settings)
+  for at in 0..min(first.size, second.size) { correlator.add(first[at], second[at]) }
+  correlator.best_delay()
+}
+
+// Compares a stream with its own echo.
+fn best_of_echo(source: [i32], delay: Int, settings: Settings) -> BestDelay {
+  best_of(source[max(delay, 0)..], source[max(-delay, 0)..], settings)
+}
+
+fn plus(a: [i32], b: [i32]) -> List<i32> { List.filled_by(min(a.size, b.size), i => a[i] + b[i]) }
+
+test "a short echo is found exactly, whichever stream leads" {
+  delay = each(-15, -1, 0, 1, 7, 15)
+  expect best_of_echo(noise(1, 500), delay, Settings { max_delay: 16 }) is :found(point)
+    and point.delay == delay
+    and point.resolution == 1
+    and point.correlation == 1.0
+}
+
+test "a long echo is found to within its resolution, even between two of the curve's delays" {
+  delay = each(16, 17, 100, -136, 139, 200)
+  source = drifting(2, 5000, each(0.0, 50.0))
+  expect best_of_echo(source, delay, Settings { max_delay: 200 }) is :found(point)
+    and (point.delay - delay).abs() < point.resolution <= delay.abs() / 4
+}
+
+test "an echo is found when a third of each stream is missing" {
+  source = noise(3, 4000)
+  var correlator = Correlator.new(Settings { max_delay: 100 }), rng = random.new(4)
+  for at in 64..source.size {
+    first: i32? = if rng.chance(0.33) { none } else { source[at] }
+    second: i32? = if rng.chance(0.33) { none } else { source[at - 64] }
+    correlator.add(first, second)
+  }
+
+  expect correlator.best_delay() is :found(point) and point.delay == 64
+}
+
+test "streams that are seldom present get a resolution as coarse as their spacing calls for" {
+  source = drifting(15, 4000, 50.0)
+  var correlator = Correlator.new(Settings { max_delay: 100 })
+  for at in 7..source.size {
+    if at % 5 == 0 {
+      correlator.add(source[at], source[at - 7])
+    } else {
+      correlator.add(none, none)
+    }
+  }
+
+  expect correlator.best_delay() is :found(point) and (point.delay - 7).abs() < point.resolution
+}
+
+test "noise that averages away doesn't pass a short delay off as a long one" {
+  source = drifting(5, 20_000, 300.0)
+  loudness = each(500.0, 3000.0)
+  first = plus(source[5..], noise(6, 20_000, loudness))
+  second = plus(source, noise(7, 20_000, loudness))
+  expect best_of(first, second, Settings { max_delay: 1000 }) is :found(point)
+    and (point.delay - 5).abs() < point.resolution <= 32
+}
+
+test "unrelated streams and mirror images have no best delay" {
+  settings = Settings { max_delay: 1000 }
+  source = noise(8, 3000)
+  expect best_of(source, noise(9, 3000), settings) == :too_weak
+  expect best_of(source, source.map(sample => -sample), settings) == :too_weak
+}
+
+test "a delay is named with exactly min_pairs pairs, and not with one fewer" {
+  // The echo at delay -1 loses a pair at the end and two to the gaps. Delay -2 loses as many, since
+  // there the gaps fall in one pair.
+  source = noise(10, 21)
+  min_pairs = each(17, 18)
+  var correlator = Correlator.new(Settings { max_delay: 2, min_pairs, min_strength: 0.9 })
+  for at in 0..20 {
+    first: i32? = if at == 12 { none } else { source[at] }
+    second: i32? = if at == 10 { none } else { source[at + 1] }
+    correlator.add(first, second)
+  }
+
+  if min_pairs == 17 {
+    expect correlator.best_delay() is :found(point) and point.delay == -1 and point.pairs == 17
+  } else {
+    expect correlator.best_delay() == :too_weak
+  }
+}
+
+test "a delay is named at exactly min_strength, and not just below it" {
+  first = noise(13, 300)
+  second = plus(first, noise(14, 300))
+  :found(point) = best_of(first, second, Settings { max_delay: 5 }) else panic("it's found")
+  strength = point.strength else panic("it's defined")
+
+  expect best_of(first, second, Settings { max_delay: 5, min_strength: strength }) == :found(point)
+  higher = strength.nextafter(1.0)
+  expect best_of(first, second, Settings { max_delay: 5, min_strength: higher }) == :too_weak
+}
+
+test "a peak beyond max_delay, or beyond the delays with enough pairs, isn't named" {
+  source = drifting(11, 3000, 500.0)
+  sign = each(1, -1)
+  expect best_of_echo(source, sign * 100, Settings { max_delay: 50 }) == :out_of_reach
+  expect best_of_echo(source, sign * 300, Settings { max_delay: 5000 }) == :out_of_reach
+}
+
+test "of a repeating pattern's equal peaks, the shortest is named" {
+  sawtooth = List.filled_by(400, at => i32(at % 6))
+  settings = Settings { max_delay: 100 }
+  expect best_of_echo(sawtooth, 4, settings) is :found(point) and point.delay == -2
+  expect best_of_echo(sawtooth, -3, settings) is :found(tied) and tied.delay == 3
+}
+
+test "a constant stream is reported as constant, and an empty one as too short" {
+  settings = Settings { max_delay: 100 }
+  size = each(2, 500)
+  expect best_of(List.filled(size, i32(7)), noise(12, size), settings) == :constant
+  expect best_of(noise(12, size), List.filled(size, i32(7)), settings) == :constant
+  expect best_of([], [], settings) == :too_few_pairs
+  expect best_of([1], [2], settings) == :too_few_pairs
+}
+
+test "by a direct calculation, a named delay qualifies and no other beats it" (seed: u32) {
+  settings = Settings { max_delay: 10, delays_per_level: 4, min_pairs: 6, min_strength: 0.6 }
+  var correlator = Correlator.new(settings), rng = random.new(seed), samples = List<Samples>()
+  for _ in 0..rng.between(5, 60) {
+    first: i32? = if rng.chance(0.2) { none } else { i32(rng.below(1000)) }
+    second: i32? = if rng.chance(0.2) { none } else { i32(rng.below(1000)) }
+    samples.push(Samples { first, second })
+    correlator.add(first, second)
+  }
+
+  var qualified = List<(Int, Int, F64)>()
+  for resolution in [1, 2, 4] {
+    for delay in -4 * resolution..=4 * resolution by resolution {
+      here = direct.expected(samples, delay, resolution)
+      if here.correlation is some(correlation) and here.strength is some(strength) {
+        if here.pairs >= 6 and strength >= 0.6 { qualified.push((delay, resolution, correlation)) }
+      }
+    }
+  }
+
+  answer = correlator.best_delay()
+  expect (answer is :found(_) | :out_of_reach) == not qualified.is_empty()
+  (delay, resolution, _) = qualified.max_by(entry => entry.2) else return
+  if answer is :found(point) {
+    expect qualified.any(entry => (entry.0, entry.1) == (point.delay, point.resolution))
+  }
+
+  has_neighbors = delay.abs() < 4 * resolution and [-resolution, resolution].all(step => {
+    direct.expected(samples, delay + step, resolution).pairs >= 6
+  })
+
+  if has_neighbors {
+    expect answer is :found(top) and (top.delay, top.resolution) == (delay, resolution)
+  } else if answer is :found(wider) {
+    expect wider.resolution > resolution and (wider.delay - delay).abs() < 2 * wider.resolution
+  }
+}

@@ -1,0 +1,68 @@
+import lags { Autocorrelator, Correlator, ForgettingTime, Settings }
+import random
+import ./signals { drifting, noise }
+
+fn time_of(samples: [i32], max_delay: Int = 1000) -> ForgettingTime {
+  var correlator = Autocorrelator.new(Settings { max_delay })
+  for sample in samples { correlator.add(sample) }
+  correlator.forgetting_time()
+}
+
+test "one stream gives what two copies of it do" (samples: List<i32?>) {
+  settings = Settings { max_delay: 20, delays_per_level: 4 }
+  var one = Autocorrelator.new(settings), two = Correlator.new(settings)
+  for sample in samples {
+    one.add(sample)
+    two.add(sample, sample)
+  }
+
+  expect one.curve() == two.curve().filter(point => point.delay >= 0)
+  for delay in -5..=5 { expect one.exact_sums(delay) == two.exact_sums(delay) }
+}
+
+test "a stream's known memory is measured, at any level and with samples missing" {
+  memory = each(3.0, 40.0)
+  missing = each(0.0, 0.4)
+  var correlator = Autocorrelator.new(Settings { max_delay: 1000 }), rng = random.new(1)
+  for sample in drifting(2, 60_000, memory) {
+    correlator.add(if rng.chance(missing) { none } else { sample })
+  }
+
+  expect correlator.forgetting_time() is :found(crossing)
+    and (crossing.time / memory - 1.0).abs() < 0.1
+    and F64(crossing.after) < crossing.time <= F64(crossing.by)
+}
+
+test "a square wave's time is where its triangular curve first falls to 1/e" {
+  // The correlation is 1 - delay / 10, and comes back to 1 at every 40. The last few
+  // samples give the record its 400th edge.
+  wave = List.filled_by(8010, at => i32(at / 20 % 2))
+  expect time_of(wave) is :found(crossing)
+    and (crossing.after, crossing.by) == (6, 7)
+    and (crossing.time - 6.321).abs() < 0.01
+}
+
+test "white noise forgets within one sample" {
+  expect time_of(noise(3, 1000)) is :found(crossing) and (crossing.after, crossing.by) == (0, 1)
+}
+
+test "delays that have no pairs widen the crossing" {
+  var correlator = Autocorrelator.new(Settings { max_delay: 15 })
+  for at, sample in noise(4, 2000) {
+    correlator.add(if at % 5 == 0 { sample } else { none })
+  }
+
+  expect correlator.forgetting_time() is :found(crossing)
+    and (crossing.after, crossing.by) == (0, 5)
+}
+
+test "a stream that hasn't forgotten says how far it was followed" {
+  ramp = List.filled_by(160, at => i32(at))
+  expect time_of(ramp, max_delay: 4) == :longer_than(5)
+  expect time_of(ramp) == :longer_than(10)
+}
+
+test "a constant or short stream has no forgetting time" {
+  expect time_of(List.filled(each(2, 1000), i32(-3))) == :constant
+  expect time_of(noise(5, each(0, 1, 150))) == :too_few_pairs
+}
