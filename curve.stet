@@ -4,10 +4,11 @@
 // a large offset, and would give a constant stream a little variance.
 
 import big { Integer }
+import ./direction { Direction }
 import ./moments { Moments }
 import ./settings { Settings }
 import ./stream { Stream }
-import ./tally { PairSums, Tally }
+import ./tally { PairSums }
 
 pub data Point {
   delay: Int,
@@ -35,9 +36,9 @@ pub fn shows_constant(points: [Point]) -> Bool {
 }
 
 // Returns every lag of every level, finest first, so a coarse level repeats the delays below it.
-pub fn measure(tallies: [Tally], earlier: Stream, later: Stream) -> List<Point> {
+pub fn measure(direction: Direction, earlier: Stream, later: Stream) -> List<Point> {
   var points = List<Point>()
-  for level, tally in tallies {
+  for level, tally in direction.tallies {
     for lag, sums in tally.sums(earlier.lines[level], later.lines[level]) {
       points.push(point_at(lag, 1 << level, sums))
     }

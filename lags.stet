@@ -7,10 +7,12 @@ pub module
 
 import ./best
 import ./curve { measure, mirrored, sharpest }
+import ./direct { pair_count, product_sum }
+import ./direction { Direction }
 import ./forgetting
 import ./settings
 import ./stream { Stream }
-import ./tally { Tally }
+import ./tally
 
 pub type Settings = settings.Settings
 pub type MaxDelay = settings.MaxDelay
@@ -37,37 +39,67 @@ pub type Correlator {
   pub readonly settings: Settings,
   first: Stream,
   second: Stream,
-  // A tally for each level, of the delays at which the second stream follows the first.
-  forward: List<Tally>,
-  // The same for those at which the first follows the second.
-  backward: List<Tally>,
+  // The delays at which the second stream follows the first.
+  forward: Direction,
+  backward: Direction,
 }
+  claim @first.history.size == @second.history.size
+  claim @first.lines[0].size == @settings.exact_reach() + 1
+  claim @forward.has_seen(@first.history, @second.history)
+  claim @backward.has_seen(@second.history, @first.history)
 
 pub fn Correlator.new(wanted: Settings) -> Correlator {
+  claim identical(result.settings, wanted)
+  claim result.first.history.size == 0 and result.second.history.size == 0
+
   sizes = wanted.line_sizes()
   empty = Stream.new(sizes)
-  tallies = sizes.map(size => Tally.new(size))
-  Correlator { settings: wanted, first: empty, second: empty, forward: tallies, backward: tallies }
+  direction = Direction.new(sizes)
+  Correlator {
+    settings: wanted,
+    first: empty,
+    second: empty,
+    forward: direction,
+    backward: direction,
+  }
 }
 
 // Adds the next sample of each stream. Pass none for one that's missing.
 pub fn Correlator.add(edit self, first: i32?, second: i32?) fails Full {
+  claim fails == (old @first.size >= old @first.capacity)
+  claim if fails { identical(self, old self) }
+  claim identical(@settings, old @settings)
+  claim never allocates
+  claim if succeeds {
+    @first.history == old @first.history + [first]
+      and @second.history == old @second.history + [second]
+  }
+
   require_room(@first)
   levels = @first.push(first)
   _ = @second.push(second)
-  for level in 0..levels {
-    @forward[level].add(@first.lines[level], @second.lines[level])
-    @backward[level].add(@second.lines[level], @first.lines[level])
-  }
+  @forward.add(@first, @second, levels)
+  @backward.add(@second, @first, levels)
 }
 
 // Returns the sums at a delay, or none if the finest level doesn't reach it.
 pub fn Correlator.exact_sums(self, delay: Int) -> ExactSums? {
+  claim (result is not none) == (-@settings.exact_reach() <= delay <= @settings.exact_reach())
+  claim if result is some(sums) and delay >= 0 {
+    sums.pairs == pair_count(@first.history, @second.history, delay)
+      and sums.products == product_sum(@first.history, @second.history, delay)
+  }
+
+  claim if result is some(sums) and delay < 0 {
+    sums.pairs == pair_count(@second.history, @first.history, -delay)
+      and sums.products == product_sum(@second.history, @first.history, -delay)
+  }
+
   if not @first.has_exact(delay) { return none }
   if delay >= 0 {
-    @forward[0].exact_sums(@second.lines[0], delay)
+    @forward.exact_sums(@second, delay)
   } else {
-    @backward[0].exact_sums(@first.lines[0], -delay)
+    @backward.exact_sums(@first, -delay)
   }
 }
 
@@ -87,31 +119,47 @@ pub fn Correlator.best_delay(self) -> BestDelay {
 }
 
 // Compares a stream that's sampled at a steady rate with its own past.
-pub type Autocorrelator { pub readonly settings: Settings, samples: Stream, tallies: List<Tally> }
+pub type Autocorrelator { pub readonly settings: Settings, samples: Stream, direction: Direction }
+  claim @samples.lines[0].size == @settings.exact_reach() + 1
+  claim @direction.has_seen(@samples.history, @samples.history)
 
 pub fn Autocorrelator.new(wanted: Settings) -> Autocorrelator {
+  claim identical(result.settings, wanted) and result.samples.history.size == 0
+
   sizes = wanted.line_sizes()
-  tallies = sizes.map(size => Tally.new(size))
-  Autocorrelator { settings: wanted, samples: Stream.new(sizes), tallies }
+  Autocorrelator { settings: wanted, samples: Stream.new(sizes), direction: Direction.new(sizes) }
 }
 
 // Adds the next sample. Pass none if it's missing.
 pub fn Autocorrelator.add(edit self, sample: i32?) fails Full {
+  claim fails == (old @samples.size >= old @samples.capacity)
+  claim if fails { identical(self, old self) }
+  claim if succeeds { @samples.history == old @samples.history + [sample] }
+  claim identical(@settings, old @settings)
+  claim never allocates
+
   require_room(@samples)
-  for level in 0..@samples.push(sample) {
-    @tallies[level].add(@samples.lines[level], @samples.lines[level])
-  }
+  levels = @samples.push(sample)
+  @direction.add(@samples, @samples, levels)
 }
 
 // Returns the sums at a delay, or none if the finest level doesn't reach it. A negative delay has
 // the same sums as the positive one.
 pub fn Autocorrelator.exact_sums(self, delay: Int) -> ExactSums? {
+  claim (result is not none) == (-@settings.exact_reach() <= delay <= @settings.exact_reach())
+  claim if result is some(sums) {
+    sums.pairs == pair_count(@samples.history, @samples.history, delay.abs())
+      and sums.products == product_sum(@samples.history, @samples.history, delay.abs())
+  }
+
   if not @samples.has_exact(delay) { return none }
-  @tallies[0].exact_sums(@samples.lines[0], delay.abs())
+  @direction.exact_sums(@samples, delay.abs())
 }
 
 // Returns the correlation at each delay, from 0 up.
-pub fn Autocorrelator.curve(self) -> List<Point> { sharpest(measure(@tallies, @samples, @samples)) }
+pub fn Autocorrelator.curve(self) -> List<Point> {
+  sharpest(measure(@direction, @samples, @samples))
+}
 
 // Returns the delay at which the correlation first falls to 1/e, or the reason that there's none.
 pub fn Autocorrelator.forgetting_time(self) -> ForgettingTime {

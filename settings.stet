@@ -28,6 +28,8 @@ pub data Settings {
 // The size of each level's delay lines, finest first. The last level goes one step past max_delay,
 // so that a peak there can be seen to fall away.
 pub fn Settings.line_sizes(self) -> List<Size> {
+  claim result.size >= 1 and result[0] == @exact_reach() + 1
+
   var sizes = List<Size>(), steps: Int = @max_delay
   while steps >= @delays_per_level {
     decreases steps
@@ -39,3 +41,6 @@ pub fn Settings.line_sizes(self) -> List<Size> {
   sizes.push(steps + 2)
   sizes
 }
+
+// The longest delay that the finest level has.
+pub spec fn Settings.exact_reach(self) -> Int { min(@delays_per_level, @max_delay + 1) }

@@ -10,9 +10,15 @@ pub type Stream {
   pub readonly size: Int,
   // The most samples for which no sum can overflow, whatever they are.
   pub readonly capacity: Int,
+  // Every sample so far. It's only there for proofs, and takes no memory.
+  pub readonly history: ProofOnly<List<i32?>> = proof_only([]),
 } where 1 <= lines.size <= 32 and halves.size == lines.size
+  claim @lines[0].has_seen(@history)
 
 pub fn Stream.new(line_sizes: [Size]) -> Stream {
+  claim result.history.size == 0
+  claim result.lines[0].size == line_sizes[0]
+
   // A product at level n is at most 2^(62 + 2n), and there's one for every 2^n samples. So the sums
   // of 2^(64 - n) samples stay within 2^126.
   top_level = line_sizes.size - 1
@@ -30,8 +36,11 @@ pub fn Stream.has_exact(self, delay: Int) -> Bool { -@lines[0].size < delay < @l
 // Returns how many levels got a new reading. They're always the finest ones.
 pub fn Stream.push(edit self, sample: i32?) -> Size {
   require @size < @capacity
+  claim @history == old @history + [sample]
+  claim @lines[0].size == (old @lines)[0].size
 
   @size += 1
+  @history = proof_only(@history + [sample])
   @lines[0].push(Reading.of_sample(sample))
 
   levels = min(@size.trailing_zeros() + 1, @lines.size)
