@@ -16,11 +16,21 @@ pub type BestDelay =
   | out_of_reach
 
 pub fn best_delay(points: [Point], settings: Settings) -> BestDelay {
+  claim if result is :found(best) {
+    is_convincing(best, settings) and any point in points { identical(point, best) }
+  }
+
+  claim (result is :found(_) | :out_of_reach)
+    == any point in points { is_convincing(point, settings) }
+
   var best = winner(points, settings) else return why_none_qualifies(points, settings)
 
   // A point that's missing a neighbor may only be on the way up to the peak. The level above sees
   // further, so it's asked where the peak is.
   while not has_neighbors(best, points, settings) {
+    invariant is_convincing(best, settings) and any point in points { identical(point, best) }
+    decreases Int.max_value() - best.resolution
+
     nearby = points.filter(point => is_just_above(point, best))
     best = winner(nearby, settings) else return :out_of_reach
   }
@@ -31,6 +41,11 @@ pub fn best_delay(points: [Point], settings: Settings) -> BestDelay {
 // Strength decides whether a point counts, and correlation decides among those that do. Strength
 // couldn't do both: averaging hides noise, so a coarse point near a peak would beat the peak.
 fn winner(points: [Point], settings: Settings) -> Point? {
+  claim (result is not none) == any point in points { is_convincing(point, settings) }
+  claim if result is some(best) {
+    is_convincing(best, settings) and any point in points { identical(point, best) }
+  }
+
   var best: Point? = none
   for point in points {
     if not qualifies(point, settings) { continue }
@@ -71,4 +86,12 @@ fn beats(a: Point, b: Point) -> Bool {
 fn why_none_qualifies(points: [Point], settings: Settings) -> BestDelay {
   if shows_constant(points) { return :constant }
   if points.any(point => is_trusted(point, settings)) { :too_weak } else { :too_few_pairs }
+}
+
+// The spec's rule for a delay that may be named.
+pub spec fn is_convincing(point: Point, settings: Settings) -> Bool {
+  point.correlation is not none
+    and point.pairs >= settings.min_pairs
+    and point.strength is some(strength)
+    and strength >= settings.min_strength
 }

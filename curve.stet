@@ -10,11 +10,13 @@ import ./settings { Settings }
 import ./stream { Stream }
 import ./tally { PairSums }
 
+pub type Resolution = Int where it >= 1
+
 pub data Point {
   delay: Int,
   // How many samples were averaged into each side of a pair. The point blends the delays that are
   // less than this far from its own.
-  resolution: Int,
+  resolution: Resolution,
   // The number of pairs in which both sides were present.
   pairs: Int,
   // How well single samples agree, from -1 to 1. It's on the same scale at every resolution, and is
@@ -63,7 +65,7 @@ pub fn mirrored(points: [Point]) -> List<Point> {
   points.filter(point => point.delay > 0).map(point => Point { ..point, delay: -point.delay })
 }
 
-fn point_at(lag: Int, resolution: Int, sums: PairSums) -> Point {
+fn point_at(lag: Int, resolution: Resolution, sums: PairSums) -> Point {
   PairSums { products, earlier, later } = sums
   shared = covariance(later.count, products, earlier.sum, later.sum)
   correlation = normalized(shared, variance_of_samples(earlier), variance_of_samples(later))

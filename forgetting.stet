@@ -21,6 +21,12 @@ pub data Crossing { time: F64, after: Int, by: Int }
 
 // The points have to be in order of their delays.
 pub fn forgetting_time(points: [Point], settings: Settings) -> ForgettingTime {
+  claim (result is :found(_)) == any point in points { shows_forgetting(point, settings) }
+  claim if result is :found(crossing) {
+    points.first_where(point => shows_forgetting(point, settings)) is some(first)
+      and first.delay == crossing.by
+  }
+
   // Any stream that varies agrees with itself perfectly at delay 0.
   var after = 0, remembered = 1.0
   for point in points {
@@ -37,4 +43,11 @@ pub fn forgetting_time(points: [Point], settings: Settings) -> ForgettingTime {
 
   if after > 0 { return :longer_than(after) }
   if shows_constant(points) { :constant } else { :too_few_pairs }
+}
+
+spec fn shows_forgetting(point: Point, settings: Settings) -> Bool {
+  point.delay != 0
+    and point.pairs >= settings.min_pairs
+    and point.correlation is some(correlation)
+    and correlation <= forgotten
 }

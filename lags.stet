@@ -14,6 +14,8 @@ import ./settings
 import ./stream { Stream }
 import ./tally
 
+pub type Resolution = curve.Resolution
+
 pub type Settings = settings.Settings
 pub type MaxDelay = settings.MaxDelay
 pub type DelaysPerLevel = settings.DelaysPerLevel
@@ -114,6 +116,12 @@ pub fn Correlator.curve(self) -> List<Point> {
 // A short delay that noise hides at the finest level can still be found at a coarser one, so the
 // point that's found may be a coarser one than the curve has for its delay.
 pub fn Correlator.best_delay(self) -> BestDelay {
+  claim if result is :found(point) {
+    point.pairs >= @settings.min_pairs
+      and point.strength is some(strength)
+      and strength >= @settings.min_strength
+  }
+
   points = mirrored(measure(@backward, @second, @first)) + measure(@forward, @first, @second)
   best.best_delay(points, @settings)
 }
