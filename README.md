@@ -1,2 +1,85 @@
 # lags
-A multiple-tau correlator. It measures how a stream echoes itself or another, across short and very long delays, in logarithmic memory.
+A multiple-tau correlator, as a Stet package. It measures how a stream echoes itself or another, across short and very long delays, in logarithmic memory. Give it samples as they arrive, and ask at any time for a correlation curve, the delay at which two streams agree best, or the time that one stream takes to forget its past.
+
+Add it to a program with `stet add DIR scope/lags`, where DIR is this folder and the scope is yours to choose.
+
+```stet
+import random
+import scope/lags { Correlator, Settings }
+
+fn main() {
+  var rng = random.new(1)
+  signal = List.filled_by(20_000, _ => i32(rng.between(-1000, 1000)))
+
+  var correlator = Correlator.new(Settings { max_delay: 1000 })
+  for now in 300..signal.size {
+    echo: i32? = if now % 50 == 0 { none } else { signal[now - 300] }  // none is a missing sample.
+    correlator.add(signal[now], echo)
+  }
+
+  match correlator.best_delay() {
+    :found(best) => Console.print("{best.delay} samples, give or take {best.resolution}")
+    :constant => Console.print("a stream never changes")
+    :too_few_pairs => Console.print("not enough samples yet")
+    :too_weak => Console.print("they don't agree at any delay")
+    :out_of_reach => Console.print("the delay may be longer than these samples can show")
+  }
+}
+```
+
+That prints `288 samples, give or take 32`. demo/main.stet draws a curve and finds a forgetting time too. Build it with `stet build demo/main.stet -o tmp/demo`, and run `tmp/demo`.
+
+## Calls
+Samples are 32-bit whole numbers, taken at a steady rate. Scale fractions first, and pass `none` for a sample that's missing. Delays are counted in samples, and a positive one means that the second stream follows the first.
+
+| `Correlator` | `Autocorrelator` | What it does |
+|-|-|-|
+| `new(settings)` | `new(settings)` | Takes all the memory that it will need. |
+| `add(first, second)` | `add(sample)` | Takes the next sample of each stream. |
+| `curve()` | `curve()` | Returns a `Point` for each delay, in order: both ways for two streams, and from 0 for one. |
+| `exact_sums(delay)` | `exact_sums(delay)` | Returns the whole-number `pairs` and `products`, or none beyond the finest level. |
+| `best_delay()` | | Returns `:found(point)`, or the reason that no delay can be named. |
+| | `forgetting_time()` | Returns `:found(crossing)`, whose `time` is where the correlation first falls to 1/e, or else `:longer_than(delay)`, `:constant` or `:too_few_pairs`. |
+
+| Setting | Default | What it means |
+|-|-|-|
+| `max_delay` | | The longest delay to look for, from 1 to 2^32. The curve goes a step past it. |
+| `delays_per_level` | 16 | At least 4. Delays below this can be named exactly, and longer ones to about 2 parts in this many. Time and memory grow with it. |
+| `min_pairs` | 150 | The fewest pairs that a best delay or a forgetting time may rest on. At least 2. |
+| `min_strength` | 0.4 | The least strength that a best delay may have, from 0 to 1. |
+
+## Reading a point
+The finest level pairs single samples. Each level above it pairs averages of blocks that are twice as long, and so reaches twice as far.
+
+| Field | What it is |
+|-|-|
+| `delay` | The delay, in samples. |
+| `resolution` | The length of the blocks. The point blends the delays that are less than this far from its own. |
+| `pairs` | How many pairs of blocks were counted. A block counts once it's finished, if any of its samples is present. |
+| `correlation` | How well single samples agree, from -1 to 1. It's on one scale across the curve, so plot this. |
+| `strength` | How well the blocks' averages agree, from -1 to 1. A sharp echo at a long delay is faint in `correlation`, and shows here. |
+
+At the finest level, both numbers are Pearson's correlation of the pairs that are present. Both are none where either stream is constant over the pairs. A block with gaps has the average of the samples that it has, rounded to a multiple of 1 / `resolution`.
+
+The best delay is the point with the highest `correlation`, of those that have `min_pairs` and `min_strength`. Every level offers its short delays too, so one that noise hides at the finest level is still found, at a coarser resolution. A point that may only be on the slope up to a peak is passed over (see NOTES.md).
+
+## Limits
+- **Long delays need long streams.** With the defaults, a delay can be named once the streams are 10 to 20 times as long as it is.
+- **The thresholds aren't a test of significance.** Unrelated streams that drift slowly can agree by chance, unless they're many times longer than their forgetting times. A trend counts as memory too. If in doubt, pass each sample's difference from the one before.
+- **`add` fails with `Full` before a sum could overflow.** That's after 2^46 samples for a `max_delay` of an hour of milliseconds, and never before 2^33.
+
+With that `max_delay`, an hour of paired samples took 0.6 s, in under 1 MB (bench/hour.stet).
+
+## What's proved
+- At the finest level, the product sums and pair counts equal a direct calculation over all the samples so far (direct.stet), with the missing ones left out pair by pair. That holds for one stream or two, at every delay that the level has.
+- A best delay has at least `min_pairs` pairs and `min_strength` strength. If any point has both, the answer is a delay or `:out_of_reach`.
+- A forgetting time is found exactly when some point of the curve after 0 has `min_pairs` pairs and has fallen to 1/e, and the crossing ends at the first such point.
+- `add` allocates no memory, and changes nothing when it fails.
+
+The rest is only tested:
+- Each point's `pairs`, `correlation` and `strength`, at every level, against a plain calculation over whole streams. That includes the range of -1 to 1, and that a constant stream has no correlation.
+- That the best delay is the highest of the points, and that known echoes are found, from a millisecond to an hour.
+- The forgetting time within its crossing, on streams whose memory is known.
+- That the number of levels is logarithmic in `max_delay`, and where `Full` begins.
+
+That no sum overflows before `Full`, and that the settings are in range, are checked at run time.
