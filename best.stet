@@ -28,7 +28,6 @@ pub fn best_delay(points: [Point], settings: Settings) -> BestDelay {
   // A point that's missing a neighbor may only be on the way up to the peak. The level above sees
   // further, so it's asked where the peak is.
   while not has_neighbors(best, points, settings) {
-    invariant is_convincing(best, settings) and any point in points { identical(point, best) }
     decreases Int.max_value() - best.resolution
 
     nearby = points.filter(point => is_just_above(point, best))

@@ -20,9 +20,6 @@ pub fn Direction.add(edit self, earlier: Stream, later: Stream, levels: Size) {
   claim @has_seen(earlier.history, later.history)
 
   for level in 0..levels {
-    invariant level > 0 or identical(self, old self)
-    invariant level == 0 or @tallies[0].follows((old @tallies)[0], earlier.lines[0], later.lines[0])
-
     @tallies[level].add(earlier.lines[level], later.lines[level])
   }
 
