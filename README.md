@@ -72,13 +72,13 @@ With that `max_delay`, an hour of paired samples took 0.6 s, in under 1 MB (benc
 
 ## What's proved
 - At the finest level, the product sums and pair counts equal a direct calculation over all the samples so far (direct.stet), with the missing ones left out pair by pair. That holds for one stream or two, at every delay that the level has.
-- A best delay has at least `min_pairs` pairs and `min_strength` strength. If any point has both, the answer is a delay or `:out_of_reach`.
+- A best delay has at least `min_pairs` pairs and `min_strength` strength.
 - A forgetting time is found exactly when some point of the curve after 0 has `min_pairs` pairs and has fallen to 1/e, and the crossing ends at the first such point.
 - `add` allocates no memory, and changes nothing when it fails.
 
 The rest is only tested:
 - Each point's `pairs`, `correlation` and `strength`, at every level, against a plain calculation over whole streams. That includes the range of -1 to 1, and that a constant stream has no correlation.
-- That the best delay is the highest of the points, and that known echoes are found, from a millisecond to an hour.
+- That a best delay is named when one qualifies, that it's the highest of the points, and that known echoes are found, from a millisecond to an hour.
 - The forgetting time within its crossing, on streams whose memory is known.
 - That the number of levels is logarithmic in `max_delay`, and where `Full` begins.
 

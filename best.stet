@@ -16,6 +16,7 @@ pub type BestDelay =
   | out_of_reach
 
 pub fn best_delay(points: [Point], settings: Settings) -> BestDelay {
+  claim terminates
   claim if result is :found(best) {
     is_convincing(best, settings) and any point in points { identical(point, best) }
   }

@@ -45,7 +45,7 @@ pub fn forgetting_time(points: [Point], settings: Settings) -> ForgettingTime {
   if shows_constant(points) { :constant } else { :too_few_pairs }
 }
 
-spec fn shows_forgetting(point: Point, settings: Settings) -> Bool {
+pub spec fn shows_forgetting(point: Point, settings: Settings) -> Bool {
   point.delay != 0
     and point.pairs >= settings.min_pairs
     and point.correlation is some(correlation)
