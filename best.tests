@@ -1,0 +1,62 @@
+// Points that are made by hand, to reach the ties and edges that real streams seldom do.
+
+import ./curve { Resolution }
+
+const wanted = Settings { max_delay: 100, min_pairs: 10, min_strength: 0.5 }
+
+fn strong(delay: Int, resolution: Resolution, correlation: F64) -> Point {
+  Point { delay, resolution, pairs: 10, correlation, strength: 0.9 }
+}
+
+// It can be a neighbor, but can't be named.
+fn weak(delay: Int, resolution: Resolution) -> Point {
+  Point { delay, resolution, pairs: 10, correlation: 0.1, strength: 0.1 }
+}
+
+fn with_neighbors(center: Point) -> List<Point> {
+  step = center.resolution
+  [weak(center.delay - step, step), center, weak(center.delay + step, step)]
+}
+
+test "the higher correlation wins, then the finer point, the shorter delay and the positive one" {
+  (better, worse) = each(
+    (strong(-40, 4, 0.7), strong(1, 1, 0.6)),
+    (strong(-9, 1, 0.6), strong(2, 2, 0.6)),
+    (strong(-4, 2, 0.6), strong(10, 2, 0.6)),
+    (strong(4, 2, 0.6), strong(-4, 2, 0.6)),
+  )
+
+  points = with_neighbors(better) + with_neighbors(worse)
+  expect best_delay(points, wanted) == :found(better)
+  expect best_delay(points.reversed(), wanted) == :found(better)
+}
+
+test "a neighbor needs enough pairs, a correlation and the same resolution" {
+  side = each(-1, 1)
+  neighbor = weak(5 + side, 1)
+  others = [strong(5, 1, 0.8), weak(5 - side, 1)]
+  expect best_delay(others + [neighbor], wanted) == :found(others[0])
+
+  lacking = each(
+    Point { ..neighbor, pairs: 9 },
+    Point { ..neighbor, correlation: none, strength: none },
+    Point { ..neighbor, resolution: 2 },
+  )
+
+  expect best_delay(others + [lacking], wanted) == :out_of_reach
+}
+
+test "a point at an edge gives way to one of the next level, up to a step of that level away" {
+  edge = strong(8, 1, 0.9)
+  near = strong(each(6, 8, 10), 2, 0.7)
+  expect best_delay(with_neighbors(near) + [edge], wanted) == :found(near)
+
+  far = each(strong(4, 2, 0.7), strong(12, 2, 0.7), strong(8, 4, 0.7), strong(3, 1, 0.7))
+  expect best_delay(with_neighbors(far) + [edge], wanted) == :out_of_reach
+}
+
+test "the search climbs as many levels as it has to, and takes the best nearby point of each" {
+  peak = strong(12, 4, 0.6)
+  points = [strong(8, 1, 0.9), strong(6, 2, 0.7), strong(10, 2, 0.8), strong(4, 4, 0.65)]
+  expect best_delay(points + with_neighbors(peak), wanted) == :found(peak)
+}
