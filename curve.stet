@@ -98,3 +98,13 @@ fn normalized(shared: Integer, x_variance: Integer, y_variance: Integer) -> F64?
   square = try shared.mul(shared).divide_to_float(x_variance.mul(y_variance))
   if shared.negative { -square.sqrt() } else { square.sqrt() }
 }
+
+// The claims' own versions of `is_trusted` and `shows_constant`, so that a slip in one can't change
+// both the code and its rule.
+pub spec fn is_reliable(point: Point, settings: Settings) -> Bool {
+  point.correlation is not none and settings.min_pairs <= point.pairs
+}
+
+pub spec fn is_undefined(points: [Point]) -> Bool {
+  (every point in points { point.correlation is none }) and any point in points { point.pairs > 1 }
+}

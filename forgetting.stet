@@ -1,6 +1,6 @@
 // Decides how long a stream takes to forget its past, or why that can't be said.
 
-import ./curve { Point, is_trusted, shows_constant }
+import ./curve { Point, is_reliable, is_trusted, is_undefined, shows_constant }
 import ./settings { Settings }
 
 // 1/e. A stream whose correlation is e^(-delay / t) falls to this after t samples.
@@ -8,7 +8,7 @@ const forgotten = 0.36787944117144233
 
 pub type ForgettingTime =
   | found(Crossing)
-  // The correlation is still above 1/e at this delay, the longest that has min_pairs pairs.
+  // The correlation is still above 1/e at this delay, the longest that has one and min_pairs pairs.
   | longer_than(Int)
   // The stream never changes, so no correlation is defined.
   | constant
@@ -21,15 +21,14 @@ pub data Crossing { time: F64, after: Int, by: Int }
 
 // The points have to be in order of their delays.
 pub fn forgetting_time(points: [Point], settings: Settings) -> ForgettingTime {
-  claim (result is :found(_)) == any point in points { shows_forgetting(point, settings) }
-  claim if result is :found(crossing) {
-    points.first_where(point => shows_forgetting(point, settings)) is some(first)
-      and first.delay == crossing.by
-  }
+  claim is_forgetting_time(result, points, settings)
 
   // Any stream that varies agrees with itself perfectly at delay 0.
   var after = 0, remembered = 1.0
-  for point in points {
+  for at, point in points {
+    invariant identical((after, remembered), last_known(points[..at], settings))
+    invariant every earlier in points[..at] { not shows_forgetting(earlier, settings) }
+
     if point.delay == 0 or not is_trusted(point, settings) { continue }
     correlation = point.correlation else panic("a trusted point has a correlation")
     if correlation <= forgotten {
@@ -45,9 +44,45 @@ pub fn forgetting_time(points: [Point], settings: Settings) -> ForgettingTime {
   if shows_constant(points) { :constant } else { :too_few_pairs }
 }
 
+// The whole rule. It shares nothing with the code above, not even the number 1/e.
+pub spec fn is_forgetting_time(
+  answer: ForgettingTime,
+  points: [Point],
+  settings: Settings,
+) -> Bool {
+  if points.find_where(point => shows_forgetting(point, settings)) is some(at) {
+    return answer is :found(crossing)
+      and is_crossing(crossing, last_known(points[..at], settings), points[at])
+  }
+
+  (delay, _) = last_known(points, settings)
+  if delay > 0 { return answer is :longer_than(longest) and longest == delay }
+  if is_undefined(points) { answer is :constant } else { answer is :too_few_pairs }
+}
+
 pub spec fn shows_forgetting(point: Point, settings: Settings) -> Bool {
   point.delay != 0
-    and point.pairs >= settings.min_pairs
+    and is_reliable(point, settings)
     and point.correlation is some(correlation)
-    and correlation <= forgotten
+    and correlation <= one_over_e()
 }
+
+// The delay and correlation of the last reliable point after 0, or else those of delay 0.
+spec fn last_known(points: [Point], settings: Settings) -> (Int, F64) {
+  last = points.last() else return (0, 1.0)
+  if last.delay != 0 and is_reliable(last, settings) and last.correlation is some(correlation) {
+    return (last.delay, correlation)
+  }
+
+  last_known(points[..points.size - 1], settings)
+}
+
+spec fn is_crossing(crossing: Crossing, start: (Int, F64), end: Point) -> Bool {
+  (after, above) = start
+  below = end.correlation else return false
+  share = (above - one_over_e()) / (above - below)
+  (crossing.after, crossing.by) == (after, end.delay)
+    and identical(crossing.time, F64(after) + share * F64(end.delay - after))
+}
+
+spec fn one_over_e() -> F64 { 1.0 / 2.718281828459045 }

@@ -9,7 +9,7 @@ import ./best
 import ./curve { measure, mirrored, sharpest }
 import ./direct { pair_count, product_sum }
 import ./direction { Direction }
-import ./forgetting { shows_forgetting }
+import ./forgetting { is_forgetting_time }
 import ./settings
 import ./stream { Stream }
 import ./tally
@@ -171,9 +171,7 @@ pub fn Autocorrelator.curve(self) -> List<Point> {
 
 // Returns the delay at which the correlation first falls to 1/e, or the reason that there's none.
 pub fn Autocorrelator.forgetting_time(self) -> ForgettingTime {
-  spec first = @curve().first_where(point => shows_forgetting(point, @settings))
-  claim (result is :found(_)) == (first is not none)
-  claim if result is :found(crossing) { first is some(point) and point.delay == crossing.by }
+  claim is_forgetting_time(result, @curve(), @settings)
 
   forgetting.forgetting_time(@curve(), @settings)
 }
