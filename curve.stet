@@ -11,6 +11,7 @@ import ./stream { Stream }
 import ./tally { PairSums }
 
 pub type Resolution = Int where it >= 1
+pub type Correlation = F64 where -1.0 <= it <= 1.0
 
 pub data Point {
   delay: Int,
@@ -21,10 +22,10 @@ pub data Point {
   pairs: Int,
   // How well single samples agree, from -1 to 1. It's on the same scale at every resolution, and is
   // none if either stream is constant over the pairs.
-  correlation: F64?,
+  correlation: Correlation?,
   // How well the averages agree, from -1 to 1. A sharp echo at a long delay is diluted in
   // `correlation` by the delays around it, but stays strong here. It's none when that is.
-  strength: F64?,
+  strength: Correlation?,
 }
 
 // Whether a conclusion may rest on this point.
@@ -94,7 +95,7 @@ fn covariance(count: Int, products: i128, x_sum: i128, y_sum: i128) -> Integer {
 
 // Returns none if a variance is 0. The exact square is rounded once, so the result can't stray past
 // 1, and equal correlations come out equal.
-fn normalized(shared: Integer, x_variance: Integer, y_variance: Integer) -> F64? {
+fn normalized(shared: Integer, x_variance: Integer, y_variance: Integer) -> Correlation? {
   square = try shared.mul(shared).divide_to_float(x_variance.mul(y_variance))
   if shared.negative { -square.sqrt() } else { square.sqrt() }
 }

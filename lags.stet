@@ -14,14 +14,14 @@ import ./settings
 import ./stream { Stream }
 import ./tally
 
-pub type Resolution = curve.Resolution
-
 pub type Settings = settings.Settings
 pub type MaxDelay = settings.MaxDelay
 pub type DelaysPerLevel = settings.DelaysPerLevel
 pub type MinPairs = settings.MinPairs
 pub type MinStrength = settings.MinStrength
 pub type Point = curve.Point
+pub type Resolution = curve.Resolution
+pub type Correlation = curve.Correlation
 pub type ExactSums = tally.ExactSums
 pub type BestDelay = best.BestDelay
 pub type ForgettingTime = forgetting.ForgettingTime
