@@ -1,6 +1,6 @@
 // Decides at which delay two streams agree best, or why none can be named.
 
-import ./curve { Point, is_trusted, shows_constant }
+import ./curve { Point, is_reliable, is_trusted, is_undefined, shows_constant }
 import ./settings { Settings }
 
 pub type BestDelay =
@@ -17,6 +17,7 @@ pub type BestDelay =
 
 pub fn best_delay(points: [Point], settings: Settings) -> BestDelay {
   claim terminates
+  claim is_best_delay(result, points, settings)
   claim if result is :found(best) {
     is_convincing(best, settings) and any point in points { identical(point, best) }
   }
@@ -30,6 +31,8 @@ pub fn best_delay(points: [Point], settings: Settings) -> BestDelay {
   // further, so it's asked where the peak is.
   while not has_neighbors(best, points, settings) {
     decreases Int.max_value() - best.resolution
+    invariant highest(points, settings) is some(top)
+      and identical(settled(top, points, settings), settled(best, points, settings))
 
     nearby = points.filter(point => is_just_above(point, best))
     best = winner(nearby, settings) else return :out_of_reach
@@ -41,6 +44,7 @@ pub fn best_delay(points: [Point], settings: Settings) -> BestDelay {
 // Strength decides whether a point counts, and correlation decides among those that do. Strength
 // couldn't do both: averaging hides noise, so a coarse point near a peak would beat the peak.
 fn winner(points: [Point], settings: Settings) -> Point? {
+  claim identical(result, highest(points, settings))
   claim (result is not none) == any point in points { is_convincing(point, settings) }
   claim if result is some(best) {
     is_convincing(best, settings) and any point in points { identical(point, best) }
@@ -57,6 +61,8 @@ fn winner(points: [Point], settings: Settings) -> Point? {
 }
 
 fn has_neighbors(center: Point, points: [Point], settings: Settings) -> Bool {
+  claim result == is_surrounded(center, points, settings)
+
   level = points.filter(point => point.resolution == center.resolution)
   [center.delay - center.resolution, center.delay + center.resolution].all(delay => {
     level.any(point => point.delay == delay and is_trusted(point, settings))
@@ -76,6 +82,8 @@ fn qualifies(point: Point, settings: Settings) -> Bool {
 
 // A tie goes to the finer point, then to the shorter delay, and then to the positive one.
 fn beats(a: Point, b: Point) -> Bool {
+  claim if a.correlation is not none and b.correlation is not none { result == outranks(a, b) }
+
   if a.correlation is some(mine) and b.correlation is some(theirs) and mine != theirs {
     return mine > theirs
   }
@@ -94,4 +102,58 @@ pub spec fn is_convincing(point: Point, settings: Settings) -> Bool {
     and point.pairs >= settings.min_pairs
     and point.strength is some(strength)
     and strength >= settings.min_strength
+}
+
+// The whole rule, as README.md and NOTES.md give it. It shares nothing with the code above.
+pub spec fn is_best_delay(answer: BestDelay, points: [Point], settings: Settings) -> Bool {
+  if highest(points, settings) is some(top) {
+    peak = settled(top, points, settings) else return answer is :out_of_reach
+    return answer is :found(named) and identical(named, peak)
+  }
+
+  if is_undefined(points) { return answer is :constant }
+  if any point in points { is_reliable(point, settings) } { return answer is :too_weak }
+  answer is :too_few_pairs
+}
+
+// The convincing point that no other one outranks.
+spec fn highest(points: [Point], settings: Settings) -> Point? {
+  points.first_where(point => {
+    is_convincing(point, settings) and every rival in points {
+      not (is_convincing(rival, settings) and outranks(rival, point))
+    }
+  })
+}
+
+spec fn outranks(a: Point, b: Point) -> Bool {
+  mine = a.correlation else return false
+  theirs = b.correlation else return true
+  if mine != theirs { return mine > theirs }
+  if a.resolution != b.resolution { return a.resolution < b.resolution }
+  if a.delay.abs() != b.delay.abs() { return a.delay.abs() < b.delay.abs() }
+  a.delay > 0 and b.delay < 0
+}
+
+// The point itself if it has both neighbors, or else the one that takes its place.
+spec fn settled(start: Point, points: [Point], settings: Settings) -> Point? {
+  decreases Int.max_value() - start.resolution
+
+  if is_surrounded(start, points, settings) { return start }
+  step = 2 * start.resolution
+  nearby = points.filter(point => {
+    point.resolution == step and start.delay - step <= point.delay <= start.delay + step
+  })
+
+  settled(try highest(nearby, settings), points, settings)
+}
+
+spec fn is_surrounded(center: Point, points: [Point], settings: Settings) -> Bool {
+  has_reliable(center.delay - center.resolution, center.resolution, points, settings)
+    and has_reliable(center.delay + center.resolution, center.resolution, points, settings)
+}
+
+spec fn has_reliable(delay: Int, resolution: Int, points: [Point], settings: Settings) -> Bool {
+  any point in points {
+    point.delay == delay and point.resolution == resolution and is_reliable(point, settings)
+  }
 }

@@ -5,7 +5,7 @@
 
 pub module
 
-import ./best
+import ./best { is_best_delay }
 import ./curve { measure, mirrored, sharpest }
 import ./direct { pair_count, product_sum }
 import ./direction { Direction }
@@ -116,14 +116,19 @@ pub fn Correlator.curve(self) -> List<Point> {
 // A short delay that noise hides at the finest level can still be found at a coarser one, so the
 // point that's found may be a coarser one than the curve has for its delay.
 pub fn Correlator.best_delay(self) -> BestDelay {
+  claim is_best_delay(result, @all_points(), @settings)
   claim if result is :found(point) {
     point.pairs >= @settings.min_pairs
       and point.strength is some(strength)
       and strength >= @settings.min_strength
   }
 
-  points = mirrored(measure(@backward, @second, @first)) + measure(@forward, @first, @second)
-  best.best_delay(points, @settings)
+  best.best_delay(@all_points(), @settings)
+}
+
+// Every delay of every level, in both directions.
+fn Correlator.all_points(self) -> List<Point> {
+  mirrored(measure(@backward, @second, @first)) + measure(@forward, @first, @second)
 }
 
 // Compares a stream that's sampled at a steady rate with its own past.
