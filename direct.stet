@@ -22,7 +22,7 @@ pub spec fn product_sum(earlier: [i32?], later: [i32?], lag: Int) -> Int {
 
 pub spec fn present_count(samples: [i32?]) -> Int { samples.count(sample => sample is not none) }
 
-pub spec fn without_last(samples: [i32?]) -> [i32?] { samples[..max(samples.size - 1, 0)] }
+pub spec fn without_last<T: Exact>(items: [T]) -> [T] { items[..max(items.size - 1, 0)] }
 
 // The last samples add at most one pair at each lag.
 pub proof fn one_more(earlier: [i32?], later: [i32?], lag: Int) {
@@ -30,7 +30,6 @@ pub proof fn one_more(earlier: [i32?], later: [i32?], lag: Int) {
 
   spec last = later[later.size - 1]
   spec partner = sample_at(earlier, later.size - 1 - lag)
-  claim present_count(later) == present_count(without_last(later)) + Int(last is not none)
   claim pair_count(earlier, later, lag)
     == pair_count(without_last(earlier), without_last(later), lag)
       + Int(partner is not none and last is not none)

@@ -1,5 +1,6 @@
 // The delays at which one stream follows another, as a tally for each level.
 
+import ./averages { averages, finest }
 import ./direct { without_last }
 import ./stream { Stream }
 import ./tally { ExactSums, Tally, keeps_up }
@@ -23,11 +24,17 @@ pub fn Direction.add(edit self, earlier: Stream, later: Stream, levels: Size) {
     @tallies[level].add(earlier.lines[level], later.lines[level])
   }
 
+  proof finest(earlier.history)
+  proof finest(later.history)
+  proof finest(without_last(earlier.history))
+  proof finest(without_last(later.history))
+  prove without_last(averages(earlier.history, 1)) == averages(without_last(earlier.history), 1)
+  prove without_last(averages(later.history, 1)) == averages(without_last(later.history), 1)
   proof keeps_up(
     (old @tallies)[0],
     @tallies[0],
-    earlier.history,
-    later.history,
+    averages(earlier.history, 1),
+    averages(later.history, 1),
     earlier.lines[0],
     later.lines[0],
   )
@@ -38,5 +45,5 @@ pub fn Direction.exact_sums(self, later: Stream, lag: Int) -> ExactSums {
 }
 
 pub spec fn Direction.has_seen(self, earlier: [i32?], later: [i32?]) -> Bool {
-  @tallies[0].has_seen(earlier, later)
+  @tallies[0].has_seen(averages(earlier, 1), averages(later, 1))
 }

@@ -13,6 +13,7 @@ import ./forgetting { is_forgetting_time }
 import ./settings
 import ./stream { Stream }
 import ./tally
+import ./totals { finest_totals }
 
 pub type Settings = settings.Settings
 pub type MaxDelay = settings.MaxDelay
@@ -99,8 +100,10 @@ pub fn Correlator.exact_sums(self, delay: Int) -> ExactSums? {
 
   if not @first.has_exact(delay) { return none }
   if delay >= 0 {
+    proof finest_totals(@first.history, @second.history, delay)
     @forward.exact_sums(@second, delay)
   } else {
+    proof finest_totals(@second.history, @first.history, -delay)
     @backward.exact_sums(@first, -delay)
   }
 }
@@ -166,6 +169,7 @@ pub fn Autocorrelator.exact_sums(self, delay: Int) -> ExactSums? {
   }
 
   if not @samples.has_exact(delay) { return none }
+  proof finest_totals(@samples.history, @samples.history, delay.abs())
   @direction.exact_sums(@samples, delay.abs())
 }
 

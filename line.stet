@@ -1,7 +1,8 @@
 // A delay line: one stream's latest readings, and its sums over all the readings so far.
 
-import ./direct { present_count, sample_at }
+import ./averages { Average }
 import ./moments { Moments, Reading }
+import ./totals { Totals, from_end, one_lag_more, totals }
 
 pub type Line {
   pub readonly size: Size,
@@ -38,17 +39,46 @@ pub fn Line.push(edit self, reading: Reading) {
   @total.add(reading)
 }
 
-// Whether this is the finest line of a stream that has had these samples.
-pub spec fn Line.has_seen(self, samples: [i32?]) -> Bool {
-  @total.count == present_count(samples) and every lag in 0..@size {
-    @recent()[lag] == Reading.of_sample(sample_at(samples, samples.size - 1 - lag))
-  }
+// Whether this line has been given a reading for each of these averages.
+pub spec fn Line.has_seen(self, items: [Average?]) -> Bool {
+  @total.exact() == totals(items, 0)
+    and every lag in 0..@size { @recent()[lag].stands_for(from_end(items, lag)) }
 }
 
 // Whether this line is `before` with one more reading.
 pub spec fn Line.follows(self, before: Line, reading: Reading) -> Bool {
   @size == before.size
     and @recent()[0] == reading
-    and @total.count == before.total.count + Int(reading.is_present)
+    and @total.exact() == reading.added_to(before.total.exact())
     and every lag in 1..@size { @recent()[lag] == before.recent()[lag - 1] }
+}
+
+pub proof fn line_keeps_up(
+  before: Line,
+  after: Line,
+  reading: Reading,
+  items: [Average?],
+  next: Average?,
+) {
+  require before.has_seen(items), reading.stands_for(next), after.follows(before, reading)
+  claim after.has_seen(items + [next])
+}
+
+// The totals of the latest few readings.
+pub spec fn Line.newest_totals(self, count: Int) -> Totals {
+  decreases count
+
+  if not (1 <= count <= @size) { return Totals {} }
+  @recent()[count - 1].added_to(@newest_totals(count - 1))
+}
+
+pub proof fn newest_are_waiting(line: Line, items: [Average?], lag: Int) {
+  require line.has_seen(items), 0 <= lag <= line.size
+  decreases lag
+  claim totals(items, 0).minus(line.newest_totals(lag)) == totals(items, lag)
+
+  if lag > 0 {
+    newest_are_waiting(line, items, lag - 1)
+    one_lag_more(items, lag - 1)
+  }
 }

@@ -1,5 +1,8 @@
 // The whole-number sums that a mean and a variance are worked out from.
 
+import ./averages { Average }
+import ./totals { Totals }
+
 // One place in a delay line, which stands for a sample or for a block of them. A missing reading is
 // all zeros, so that it adds nothing to any sum.
 pub data Reading {
@@ -30,5 +33,23 @@ pub fn Moments.without(self, part: Moments) -> Moments {
     sum: @sum - part.sum,
     squares: @squares - part.squares,
     spread: @spread - part.spread,
+  }
+}
+
+pub spec fn Reading.stands_for(self, expected: Average?) -> Bool {
+  average = expected else return self == Reading {}
+  @is_present and @value == average.value and @spread == average.spread
+}
+
+pub spec fn Moments.exact(self) -> Totals {
+  Totals { count: @count, sum: @sum, squares: @squares, spread: @spread }
+}
+
+pub spec fn Reading.added_to(self, before: Totals) -> Totals {
+  Totals {
+    count: before.count + Int(@is_present),
+    sum: before.sum + @value,
+    squares: before.squares + @value * @value,
+    spread: before.spread + @spread,
   }
 }

@@ -1,6 +1,7 @@
 // One stream, as a delay line at each level. A reading at level n averages a block of 2^n samples.
 
-import ./line { Line }
+import ./averages { averages, finest, of_sample }
+import ./line { Line, line_keeps_up }
 import ./moments { Reading }
 
 pub type Stream {
@@ -13,7 +14,7 @@ pub type Stream {
   // Every sample so far. It's only there for proofs, and takes no memory.
   pub readonly history: ProofOnly<List<i32?>> = proof_only([]),
 } where 1 <= lines.size <= 32 and halves.size == lines.size
-  claim @lines[0].has_seen(@history)
+  claim @lines[0].has_seen(averages(@history, 1))
 
 pub fn Stream.new(line_sizes: [Size]) -> Stream {
   claim result.history.size == 0
@@ -42,6 +43,16 @@ pub fn Stream.push(edit self, sample: i32?) -> Size {
   @size += 1
   @history = proof_only(@history + [sample])
   @lines[0].push(Reading.of_sample(sample))
+  proof finest(@history)
+  proof finest(old @history)
+  prove averages(@history, 1) == averages(old @history, 1) + [of_sample(sample)]
+  proof line_keeps_up(
+    (old @lines)[0],
+    @lines[0],
+    Reading.of_sample(sample),
+    averages(old @history, 1),
+    of_sample(sample),
+  )
 
   levels = min(@size.trailing_zeros() + 1, @lines.size)
   var block = Block.of_sample(sample)

@@ -1,0 +1,51 @@
+// The direct calculation of a level's averages from a whole stream. It's only there for claims.
+
+import ./direct { present_count }
+
+// A block's mean times its width, and its variance times the square of its width.
+pub spec data Average { value: Int, spread: Int }
+
+// The average of each finished block of `width` samples, or none if they're all missing.
+pub spec fn averages(samples: [i32?], width: Int) -> [Average?] {
+  if width < 1 { return [] }
+  range_list(0, samples.size / width).map(at => average(block_at(samples, width, at)))
+}
+
+pub spec fn block_at(samples: [i32?], width: Int, at: Int) -> [i32?] {
+  start = at * width
+  if 0 <= start <= start + width <= samples.size { samples[start..start + width] } else { [] }
+}
+
+pub spec fn average(block: [i32?]) -> Average? {
+  count = present_count(block)
+  if count == 0 { return none }
+  spread = sum_of_squares(block) * count - sum_of(block) * sum_of(block)
+  Average {
+    value: rounded(sum_of(block) * block.size, count),
+    spread: rounded(spread * (block.size * block.size), count * count),
+  }
+}
+
+pub spec fn sum_of(block: [i32?]) -> Int { block.sum(sample => Int(sample else 0)) }
+
+pub spec fn sum_of_squares(block: [i32?]) -> Int {
+  block.sum(sample => Int(sample else 0) * Int(sample else 0))
+}
+
+// The whole number nearest to a fraction. A tie goes to the even one.
+pub spec fn rounded(numerator: Int, denominator: Int) -> Int {
+  if denominator < 1 { return 0 }
+  below = numerator.floor_div(denominator)
+  twice_left = 2 * (numerator - below * denominator)
+  if twice_left == denominator { return below + below.floor_mod(2) }
+  if twice_left < denominator { below } else { below + 1 }
+}
+
+pub spec fn of_sample(sample: i32?) -> Average? {
+  if sample is some(value) { Average { value, spread: 0 } } else { none }
+}
+
+// A block of one sample is that sample.
+pub proof fn finest(samples: [i32?]) {
+  claim averages(samples, 1) == samples.map(sample => of_sample(sample))
+}
