@@ -1,12 +1,16 @@
 // The direct calculation of a level's averages from a whole stream. It's only there for claims.
 
-import ./direct { present_count }
+import ./direct { present_count, without_last }
 
 // A block's mean times its width, and its variance times the square of its width.
 pub spec data Average { value: Int, spread: Int }
 
 // The average of each finished block of `width` samples, or none if they're all missing.
 pub spec fn averages(samples: [i32?], width: Int) -> [Average?] {
+  opaque
+
+  claim if width >= 1 { result.size == samples.size / width }
+
   if width < 1 { return [] }
   range_list(0, samples.size / width).map(at => average(block_at(samples, width, at)))
 }
@@ -17,6 +21,8 @@ pub spec fn block_at(samples: [i32?], width: Int, at: Int) -> [i32?] {
 }
 
 pub spec fn average(block: [i32?]) -> Average? {
+  opaque
+
   count = present_count(block)
   if count == 0 { return none }
   spread = sum_of_squares(block) * count - sum_of(block) * sum_of(block)
@@ -48,4 +54,44 @@ pub spec fn of_sample(sample: i32?) -> Average? {
 // A block of one sample is that sample.
 pub proof fn finest(samples: [i32?]) {
   claim averages(samples, 1) == samples.map(sample => of_sample(sample))
+}
+
+// The last block that has been finished.
+pub spec fn last_block(samples: [i32?], width: Int) -> [i32?] {
+  opaque
+
+  if width < 1 { [] } else { block_at(samples, width, samples.size / width - 1) }
+}
+
+// The last sample either finishes a block, or changes nothing.
+pub proof fn one_sample_more(samples: [i32?], width: Int) {
+  require samples.size >= 1, width >= 1
+
+  spec before = without_last(samples)
+  claim if samples.size % width == 0 {
+    averages(samples, width) == averages(before, width) + [average(last_block(samples, width))]
+      and last_block(samples, width).size == width
+  } else {
+    averages(samples, width) == averages(before, width)
+      and last_block(samples, width) == last_block(before, width)
+  }
+
+  prove samples.size / width == before.size / width + Int(samples.size % width == 0)
+  prove every at in 0..before.size / width {
+    block_at(samples, width, at) == block_at(before, width, at)
+  } by {
+    prove at * width + width <= before.size
+  }
+}
+
+// A block that has just been finished is made of two of the level below.
+pub proof fn two_halves(samples: [i32?], width: Int) {
+  require samples.size >= 1, width >= 1, samples.size % (2 * width) == 0
+  claim last_block(samples, 2 * width)
+    == last_block(without_last(samples), width) + last_block(samples, width)
+
+  spec blocks = samples.size / (2 * width)
+  prove samples.size == blocks * (2 * width) and blocks >= 1
+  prove samples.size / width == 2 * blocks
+  prove (samples.size - 1) / width == 2 * blocks - 1
 }

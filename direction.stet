@@ -1,14 +1,14 @@
 // The delays at which one stream follows another, as a tally for each level.
 
-import ./averages { averages, finest }
+import ./averages { averages, one_sample_more }
 import ./direct { without_last }
-import ./stream { Stream }
+import ./stream { Stream, finishes_block }
 import ./tally { ExactSums, Tally, keeps_up }
 
 pub type Direction { pub readonly tallies: List<Tally> } where tallies.size >= 1
 
 pub fn Direction.new(line_sizes: [Size]) -> Direction {
-  claim result.has_seen([], [])
+  claim result.tallies.size == line_sizes.size and result.has_seen([], [])
 
   Direction { tallies: line_sizes.map(size => Tally.new(size)) }
 }
@@ -17,27 +17,28 @@ pub fn Direction.new(line_sizes: [Size]) -> Direction {
 pub fn Direction.add(edit self, earlier: Stream, later: Stream, levels: Size) {
   require levels >= 1
   proved require earlier.history.size == later.history.size >= 1
-  proved require @has_seen(without_last(earlier.history), without_last(later.history))
-  claim @has_seen(earlier.history, later.history)
-
-  for level in 0..levels {
-    @tallies[level].add(earlier.lines[level], later.lines[level])
+  proved require @tallies.size == earlier.lines.size == later.lines.size
+  proved require every level in 0..@tallies.size {
+    (level < levels) == finishes_block(later.history.size, level)
   }
 
-  proof finest(earlier.history)
-  proof finest(later.history)
-  proof finest(without_last(earlier.history))
-  proof finest(without_last(later.history))
-  prove without_last(averages(earlier.history, 1)) == averages(without_last(earlier.history), 1)
-  prove without_last(averages(later.history, 1)) == averages(without_last(later.history), 1)
-  proof keeps_up(
-    (old @tallies)[0],
-    @tallies[0],
-    averages(earlier.history, 1),
-    averages(later.history, 1),
-    earlier.lines[0],
-    later.lines[0],
-  )
+  proved require @has_seen(without_last(earlier.history), without_last(later.history))
+  claim @tallies.size == (old @tallies).size and @has_seen(earlier.history, later.history)
+
+  for level in 0..levels {
+    invariant @tallies.size == (old @tallies).size and level <= @tallies.size
+    invariant every at in 0..level { is_level(@tallies[at], at, earlier.history, later.history) }
+    invariant every at in level..@tallies.size { identical(@tallies[at], (old @tallies)[at]) }
+
+    @tallies[level].add(earlier.lines[level], later.lines[level])
+    proof level_keeps_up((old @tallies)[level], @tallies[level], level, earlier, later)
+  }
+
+  prove every level in levels..@tallies.size {
+    is_level(@tallies[level], level, earlier.history, later.history)
+  } by {
+    level_waits(@tallies[level], level, earlier.history, later.history)
+  }
 }
 
 pub fn Direction.exact_sums(self, later: Stream, lag: Int) -> ExactSums {
@@ -45,5 +46,42 @@ pub fn Direction.exact_sums(self, later: Stream, lag: Int) -> ExactSums {
 }
 
 pub spec fn Direction.has_seen(self, earlier: [i32?], later: [i32?]) -> Bool {
-  @tallies[0].has_seen(averages(earlier, 1), averages(later, 1))
+  every level, tally in @tallies { is_level(tally, level, earlier, later) }
+}
+
+// Whether this is a level's tally, for streams that have had these samples.
+pub spec fn is_level(tally: Tally, level: Int, earlier: [i32?], later: [i32?]) -> Bool {
+  opaque
+
+  level >= 0 and tally.has_seen(averages(earlier, 1 << level), averages(later, 1 << level))
+}
+
+proof fn level_keeps_up(before: Tally, after: Tally, level: Int, earlier: Stream, later: Stream) {
+  require earlier.history.size == later.history.size >= 1
+  require 0 <= level < earlier.lines.size == later.lines.size
+  require finishes_block(later.history.size, level)
+  require is_level(before, level, without_last(earlier.history), without_last(later.history))
+  require after.follows(before, earlier.lines[level], later.lines[level])
+  claim is_level(after, level, earlier.history, later.history)
+
+  spec width = 1 << level
+  one_sample_more(earlier.history, width)
+  one_sample_more(later.history, width)
+  keeps_up(
+    before,
+    after,
+    averages(earlier.history, width),
+    averages(later.history, width),
+    earlier.lines[level],
+    later.lines[level],
+  )
+}
+
+proof fn level_waits(tally: Tally, level: Int, earlier: [i32?], later: [i32?]) {
+  require earlier.size == later.size >= 1, not finishes_block(later.size, level)
+  require is_level(tally, level, without_last(earlier), without_last(later))
+  claim is_level(tally, level, earlier, later)
+
+  one_sample_more(earlier, 1 << level)
+  one_sample_more(later, 1 << level)
 }

@@ -1,6 +1,11 @@
 // One stream, as a delay line at each level. A reading at level n averages a block of 2^n samples.
 
-import ./averages { averages, finest, of_sample }
+part proofs/stream
+
+import ./averages {
+  average, averages, last_block, one_sample_more, rounded, sum_of, sum_of_squares, two_halves,
+}
+import ./direct { present_count, without_last }
 import ./line { Line, line_keeps_up }
 import ./moments { Reading }
 
@@ -14,11 +19,13 @@ pub type Stream {
   // Every sample so far. It's only there for proofs, and takes no memory.
   pub readonly history: ProofOnly<List<i32?>> = proof_only([]),
 } where 1 <= lines.size <= 32 and halves.size == lines.size
-  claim @lines[0].has_seen(averages(@history, 1))
+  claim @size == @history.size
+  claim every level, line in @lines { line.has_seen(averages(@history, 1 << level)) }
+  claim every level, half in @halves { half.is_kept(@history, level, @lines.size) }
 
 pub fn Stream.new(line_sizes: [Size]) -> Stream {
   claim result.history.size == 0
-  claim result.lines[0].size == line_sizes[0]
+  claim result.has_sizes(line_sizes)
 
   // A product at level n is at most 2^(62 + 2n), and there's one for every 2^n samples. So the sums
   // of 2^(64 - n) samples stay within 2^126.
@@ -38,30 +45,47 @@ pub fn Stream.has_exact(self, delay: Int) -> Bool { -@lines[0].size < delay < @l
 pub fn Stream.push(edit self, sample: i32?) -> Size {
   require @size < @capacity
   claim @history == old @history + [sample]
-  claim @lines[0].size == (old @lines)[0].size
+  claim @lines.size == (old @lines).size and 1 <= result <= @lines.size
+  claim every level, line in @lines { line.size == (old @lines)[level].size }
+  claim every level in 0..@lines.size { (level < result) == finishes_block(@history.size, level) }
 
   @size += 1
   @history = proof_only(@history + [sample])
   @lines[0].push(Reading.of_sample(sample))
-  proof finest(@history)
-  proof finest(old @history)
-  prove averages(@history, 1) == averages(old @history, 1) + [of_sample(sample)]
-  proof line_keeps_up(
-    (old @lines)[0],
-    @lines[0],
-    Reading.of_sample(sample),
-    averages(old @history, 1),
-    of_sample(sample),
-  )
 
   levels = min(@size.trailing_zeros() + 1, @lines.size)
+  prove every level in 0..@lines.size { (level < levels) == finishes_block(@size, level) } by {
+    low_zeros(@size, level)
+  }
+
   var block = Block.of_sample(sample)
+  proof first_block(@history, block)
+  proof line_follows((old @lines)[0], @lines[0], Reading.of_sample(sample), @history, 0)
   for level in 1..levels {
+    invariant block.covers(last_block(@history, 1 << (level - 1)))
+    invariant @lines.size == (old @lines).size
+    invariant every at, line in @lines { line.size == (old @lines)[at].size }
+    invariant every at in 0..level { @lines[at].has_seen(averages(@history, 1 << at)) }
+    invariant every at in level..@lines.size { identical(@lines[at], (old @lines)[at]) }
+
+    proof next_block(@history, level, @lines.size, @halves[level - 1], block)
     block = @halves[level - 1].joined(block)
-    @lines[level].push(block.reading(1 << level))
+    reading = block.reading(1 << level)
+    @lines[level].push(reading)
+    proof line_follows((old @lines)[level], @lines[level], reading, @history, level)
   }
 
   @halves[levels - 1] = block
+  prove every level in levels..@lines.size {
+    averages(@history, 1 << level) == averages(old @history, 1 << level)
+  } by {
+    one_sample_more(@history, 1 << level)
+  }
+
+  prove every level, half in @halves { half.is_kept(@history, level, @lines.size) } by {
+    still_kept(@history, level, @lines.size, (old @halves)[level], half)
+  }
+
   levels
 }
 
@@ -80,14 +104,30 @@ fn Block.joined(self, next: Block) -> Block {
 // Scaling by the block's width makes the mean and variance of a block with no gaps whole numbers.
 // Those of any other are rounded, which never makes a constant block vary or a varied one constant.
 fn Block.reading(self, width: Int) -> Reading {
+  claim if @count >= 0 { @is_averaged_by(result, width) }
+
   if @count == 0 { return Reading {} }
   spread = @squares * @count - i128(@sum) * @sum
   if @count == width { return Reading { is_present: true, value: @sum, spread } }
 
-  Reading {
-    is_present: true,
-    value: @sum.mul_div(width, @count, :half_even) else panic("a scaled mean fits in 63 bits"),
-    spread: spread.mul_div(width * width, @count * @count, :half_even)
-      else panic("a scaled variance fits in 125 bits"),
-  }
+  value = @sum.mul_div(width, @count, :half_even) else panic("a scaled mean fits in 63 bits")
+  Reading { is_present: true, value, spread: rescaled(spread, width * width, @count * @count) }
+}
+
+fn rescaled(spread: i128, numerator: i128, denominator: i128) -> i128 {
+  claim if denominator >= 1 { result == rounded(spread * numerator, denominator) }
+
+  spread.mul_div(numerator, denominator, :half_even)
+    else panic("a scaled variance fits in 125 bits")
+}
+
+pub spec fn Stream.has_sizes(self, sizes: [Size]) -> Bool {
+  @lines.size == sizes.size and every level, line in @lines { line.size == sizes[level] }
+}
+
+// Whether a stream of this size has just finished a block at a level.
+pub spec fn finishes_block(size: Int, level: Int) -> Bool {
+  opaque
+
+  level >= 0 and size % (1 << level) == 0
 }
