@@ -4,11 +4,14 @@
 // a large offset, and would give a constant stream a little variance.
 
 import big { Integer }
+import ./averages { averages }
 import ./direction { Direction }
+import ./measured { average_variance, describes, is_measured, is_ratio, sample_variance }
 import ./moments { Moments }
 import ./settings { Settings }
 import ./stream { Stream }
-import ./tally { PairSums }
+import ./tally { PairSums, totals_match }
+import ./totals { pair_totals }
 
 pub type Resolution = Int where it >= 1
 pub type Correlation = F64 where -1.0 <= it <= 1.0
@@ -40,10 +43,26 @@ pub fn shows_constant(points: [Point]) -> Bool {
 
 // Returns every lag of every level, finest first, so a coarse level repeats the delays below it.
 pub fn measure(direction: Direction, earlier: Stream, later: Stream) -> List<Point> {
+  proved require direction.has_seen(earlier.history, later.history)
+  claim every point in result {
+    point.delay >= 0 and is_measured(point, earlier.history, later.history)
+  }
+
   var points = List<Point>()
   for level, tally in direction.tallies {
     for lag, sums in tally.sums(earlier.lines[level], later.lines[level]) {
-      points.push(point_at(lag, 1 << level, sums))
+      spec width = 1 << level
+      proof totals_match(
+        tally,
+        averages(earlier.history, width),
+        averages(later.history, width),
+        earlier.lines[level],
+        later.lines[level],
+        lag,
+      )
+      point = point_at(lag, 1 << level, sums)
+      proof at_lag(point, lag, earlier.history, later.history)
+      points.push(point)
     }
   }
 
@@ -52,6 +71,12 @@ pub fn measure(direction: Direction, earlier: Stream, later: Stream) -> List<Poi
 
 // Keeps each of `measure`'s delays at just the finest level that reaches it.
 pub fn sharpest(points: [Point]) -> List<Point> {
+  claim every point in result {
+    any given in points { identical(given, point) }
+  }
+
+  claim is_in_order(result)
+
   var kept = List<Point>()
   for point in points {
     if kept.last() is some(last) and point.delay <= last.delay { continue }
@@ -63,10 +88,15 @@ pub fn sharpest(points: [Point]) -> List<Point> {
 
 // Returns the points of the other direction, without delay 0, which both directions have.
 pub fn mirrored(points: [Point]) -> List<Point> {
+  claim if is_in_order(points) { is_in_order(result.reversed()) }
+
   points.filter(point => point.delay > 0).map(point => Point { ..point, delay: -point.delay })
 }
 
 fn point_at(lag: Int, resolution: Resolution, sums: PairSums) -> Point {
+  claim result.delay == lag * resolution and result.resolution == resolution
+  claim describes(result, sums.exact())
+
   PairSums { products, earlier, later } = sums
   shared = covariance(later.count, products, earlier.sum, later.sum)
   correlation = normalized(shared, variance_of_samples(earlier), variance_of_samples(later))
@@ -80,10 +110,14 @@ fn point_at(lag: Int, resolution: Resolution, sums: PairSums) -> Point {
 }
 
 fn variance_of_averages(moments: Moments) -> Integer {
+  claim result.value() == average_variance(moments.exact())
+
   covariance(moments.count, moments.squares, moments.sum, moments.sum)
 }
 
 fn variance_of_samples(moments: Moments) -> Integer {
+  claim result.value() == sample_variance(moments.exact())
+
   covariance(moments.count, moments.squares + moments.spread, moments.sum, moments.sum)
 }
 
@@ -96,8 +130,20 @@ fn covariance(count: Int, products: i128, x_sum: i128, y_sum: i128) -> Integer {
 // Returns none if a variance is 0. The exact square is rounded once, so the result can't stray past
 // 1, and equal correlations come out equal.
 fn normalized(shared: Integer, x_variance: Integer, y_variance: Integer) -> Correlation? {
-  square = try shared.mul(shared).divide_to_float(x_variance.mul(y_variance))
+  spec variances = x_variance.value() * y_variance.value()
+  claim (result is none) == (variances == 0)
+  claim if result is some(ratio) { is_ratio(ratio, shared.value(), variances) }
+
+  if x_variance.is_zero() or y_variance.is_zero() { return none }
+  square = shared.mul(shared).divide_to_float(x_variance.mul(y_variance))
+    else panic("the quotient is at most 1")
   if shared.negative { -square.sqrt() } else { square.sqrt() }
+}
+
+pub spec fn is_in_order(points: [Point]) -> Bool {
+  every later in 0..points.size {
+    every earlier in 0..later { points[earlier].delay < points[later].delay }
+  }
 }
 
 // The claims' own versions of `is_trusted` and `shows_constant`, so that a slip in one can't change
@@ -108,4 +154,13 @@ pub spec fn is_reliable(point: Point, settings: Settings) -> Bool {
 
 pub spec fn is_undefined(points: [Point]) -> Bool {
   (every point in points { point.correlation is none }) and any point in points { point.pairs > 1 }
+}
+
+proof fn at_lag(point: Point, lag: Int, earlier: [i32?], later: [i32?]) {
+  spec width = point.resolution
+
+  require lag >= 0, point.delay == lag * width
+  require describes(point, pair_totals(averages(earlier, width), averages(later, width), lag))
+
+  claim is_measured(point, earlier, later)
 }

@@ -16,6 +16,11 @@ pub spec fn pair_count(earlier: [i32?], later: [i32?], lag: Int) -> Int {
   })
 }
 
+// The same for a delay of either sign, which is positive if the second stream follows the first.
+pub spec fn pairs_at(first: [i32?], second: [i32?], delay: Int) -> Int {
+  if delay >= 0 { pair_count(first, second, delay) } else { pair_count(second, first, -delay) }
+}
+
 pub spec fn product_sum(earlier: [i32?], later: [i32?], lag: Int) -> Int {
   range_list(0, later.size).sum(at => product(sample_at(earlier, at - lag), sample_at(later, at)))
 }

@@ -6,10 +6,11 @@
 pub module
 
 import ./best { is_best_delay }
-import ./curve { measure, mirrored, sharpest }
-import ./direct { pair_count, product_sum }
+import ./curve { is_in_order, measure, mirrored, sharpest }
+import ./direct { pair_count, pairs_at, product_sum }
 import ./direction { Direction }
 import ./forgetting { is_forgetting_time }
+import ./measured { is_measured }
 import ./settings
 import ./stream { Stream }
 import ./tally
@@ -111,6 +112,14 @@ pub fn Correlator.exact_sums(self, delay: Int) -> ExactSums? {
 
 // Returns the correlation at each delay, from the most negative to the most positive.
 pub fn Correlator.curve(self) -> List<Point> {
+  claim every point in result { is_measured(point, @first.history, @second.history) }
+  claim is_in_order(result)
+  claim every point in result {
+    if point.resolution == 1 {
+      point.pairs == pairs_at(@first.history, @second.history, point.delay)
+    }
+  }
+
   behind = mirrored(sharpest(measure(@backward, @second, @first)))
   behind.reversed() + sharpest(measure(@forward, @first, @second))
 }
@@ -122,9 +131,14 @@ pub fn Correlator.curve(self) -> List<Point> {
 pub fn Correlator.best_delay(self) -> BestDelay {
   claim is_best_delay(result, @all_points(), @settings)
   claim if result is :found(point) {
-    point.pairs >= @settings.min_pairs
+    is_measured(point, @first.history, @second.history)
+      and point.pairs >= @settings.min_pairs
       and point.strength is some(strength)
       and strength >= @settings.min_strength
+  }
+
+  claim if result is :found(point) and point.resolution == 1 {
+    pairs_at(@first.history, @second.history, point.delay) >= @settings.min_pairs
   }
 
   best.best_delay(@all_points(), @settings)
@@ -132,6 +146,8 @@ pub fn Correlator.best_delay(self) -> BestDelay {
 
 // Every delay of every level, in both directions.
 fn Correlator.all_points(self) -> List<Point> {
+  claim every point in result { is_measured(point, @first.history, @second.history) }
+
   mirrored(measure(@backward, @second, @first)) + measure(@forward, @first, @second)
 }
 
@@ -177,6 +193,17 @@ pub fn Autocorrelator.exact_sums(self, delay: Int) -> ExactSums? {
 
 // Returns the correlation at each delay, from 0 up.
 pub fn Autocorrelator.curve(self) -> List<Point> {
+  claim every point in result {
+    point.delay >= 0 and is_measured(point, @samples.history, @samples.history)
+  }
+
+  claim is_in_order(result)
+  claim every point in result {
+    if point.resolution == 1 {
+      point.pairs == pair_count(@samples.history, @samples.history, point.delay)
+    }
+  }
+
   sharpest(measure(@direction, @samples, @samples))
 }
 

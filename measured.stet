@@ -1,0 +1,76 @@
+// What a point has to say about the samples, by the direct calculation. It's only there for claims.
+
+import big { Integer }
+import ./averages { averages }
+import ./curve { Point }
+import ./direct { pairs_at }
+import ./totals { PairTotals, Totals, finest_totals, pair_totals }
+
+// Whether a point is the one that these two streams have at its delay and resolution.
+pub spec fn is_measured(point: Point, first: [i32?], second: [i32?]) -> Bool {
+  opaque
+
+  lag = point.delay.abs() / point.resolution
+  firsts = averages(first, point.resolution)
+  seconds = averages(second, point.resolution)
+  point.delay % point.resolution == 0
+    and if point.delay >= 0 {
+      describes(point, pair_totals(firsts, seconds, lag))
+    } else {
+      describes(point, pair_totals(seconds, firsts, lag))
+    }
+}
+
+pub spec fn describes(point: Point, paired: PairTotals) -> Bool {
+  x = paired.earlier
+  y = paired.later
+  if point.pairs != y.count { return false }
+  if sample_variance(x) == 0 or sample_variance(y) == 0 {
+    return point.correlation is none and point.strength is none
+  }
+
+  correlation = point.correlation else return false
+  strength = point.strength else return false
+  shared = shared_variance(paired)
+  variances = average_variance(x) * average_variance(y)
+  is_ratio(correlation, shared, sample_variance(x) * sample_variance(y))
+    and if variances == 0 { strength == 0.0 } else { is_ratio(strength, shared, variances) }
+}
+
+// These three are multiplied by the square of the count, which cancels in a correlation.
+pub spec fn shared_variance(paired: PairTotals) -> Int {
+  paired.later.count * paired.products - paired.earlier.sum * paired.later.sum
+}
+
+pub spec fn average_variance(of: Totals) -> Int { of.count * of.squares - of.sum * of.sum }
+
+pub spec fn sample_variance(of: Totals) -> Int { average_variance(of) + of.count * of.spread }
+
+// Whether a float is shared / sqrt(variances), if `divide_to_float` does as its comment says.
+pub spec fn is_ratio(ratio: F64, shared: Int, variances: Int) -> Bool {
+  opaque
+
+  any top: Integer {
+    any bottom: Integer {
+      top.value() == shared * shared
+        and bottom.value() == variances
+        and top.divide_to_float(bottom) is some(square)
+        and ratio == if shared < 0 { -square.sqrt() } else { square.sqrt() }
+    }
+  }
+}
+
+// At the finest level, a point counts the same pairs that `exact_sums` does.
+pub proof fn finest_pairs(point: Point, first: [i32?], second: [i32?]) {
+  about is_measured(point, first, second)
+  claim if is_measured(point, first, second)
+      and first.size == second.size
+      and point.resolution == 1 {
+    point.pairs == pairs_at(first, second, point.delay)
+  }
+
+  if first.size == second.size {
+    finest_totals(first, second, point.delay.abs())
+    finest_totals(second, first, point.delay.abs())
+  }
+}
