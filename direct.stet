@@ -27,6 +27,13 @@ pub spec fn product_sum(earlier: [i32?], later: [i32?], lag: Int) -> Int {
 
 pub spec fn present_count(samples: [i32?]) -> Int { samples.count(sample => sample is not none) }
 
+// Whether the samples that are present are all equal.
+pub spec fn is_constant(samples: [i32?]) -> Bool {
+  every a in samples {
+    every b in samples { a is none or b is none or a == b }
+  }
+}
+
 pub spec fn without_last<T: Exact>(items: [T]) -> [T] { items[..max(items.size - 1, 0)] }
 
 // The last samples add at most one pair at each lag.

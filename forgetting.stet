@@ -22,6 +22,9 @@ pub data Crossing { time: F64, after: Int, by: Int }
 // The points have to be in order of their delays.
 pub fn forgetting_time(points: [Point], settings: Settings) -> ForgettingTime {
   claim is_forgetting_time(result, points, settings)
+  claim if every point in points { point.correlation is none } {
+    result is :constant | :too_few_pairs
+  }
 
   // Any stream that varies agrees with itself perfectly at delay 0.
   var after = 0, remembered = 1.0

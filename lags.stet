@@ -7,10 +7,11 @@ pub module
 
 import ./best { is_best_delay }
 import ./curve { is_in_order, measure, mirrored, sharpest }
-import ./direct { pair_count, pairs_at, product_sum }
+import ./direct { is_constant, pair_count, pairs_at, product_sum }
 import ./direction { Direction }
 import ./forgetting { is_forgetting_time }
 import ./measured { is_measured }
+import ./proofs/constant { constant_is_undefined }
 import ./settings
 import ./stream { Stream }
 import ./tally
@@ -120,6 +121,12 @@ pub fn Correlator.curve(self) -> List<Point> {
     }
   }
 
+  claim if is_constant(@first.history) or is_constant(@second.history) {
+    every point in result { point.correlation is none and point.strength is none }
+  } by {
+    constant_is_undefined(result, @first.history, @second.history)
+  }
+
   behind = mirrored(sharpest(measure(@backward, @second, @first)))
   behind.reversed() + sharpest(measure(@forward, @first, @second))
 }
@@ -139,6 +146,12 @@ pub fn Correlator.best_delay(self) -> BestDelay {
 
   claim if result is :found(point) and point.resolution == 1 {
     pairs_at(@first.history, @second.history, point.delay) >= @settings.min_pairs
+  }
+
+  claim if is_constant(@first.history) or is_constant(@second.history) {
+    result is :constant | :too_few_pairs
+  } by {
+    constant_is_undefined(@all_points(), @first.history, @second.history)
   }
 
   best.best_delay(@all_points(), @settings)
@@ -204,12 +217,19 @@ pub fn Autocorrelator.curve(self) -> List<Point> {
     }
   }
 
+  claim if is_constant(@samples.history) {
+    every point in result { point.correlation is none and point.strength is none }
+  } by {
+    constant_is_undefined(result, @samples.history, @samples.history)
+  }
+
   sharpest(measure(@direction, @samples, @samples))
 }
 
 // Returns the delay at which the correlation first falls to 1/e, or the reason that there's none.
 pub fn Autocorrelator.forgetting_time(self) -> ForgettingTime {
   claim is_forgetting_time(result, @curve(), @settings)
+  claim if is_constant(@samples.history) { result is :constant | :too_few_pairs }
 
   forgetting.forgetting_time(@curve(), @settings)
 }

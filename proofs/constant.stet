@@ -1,0 +1,102 @@
+// Why a constant stream has no variance at any level, whatever its gaps and however blocks round.
+
+import ../averages { Average, average, averages, block_at, rounded, sum_of, sum_of_squares }
+import ../curve { Point }
+import ../direct { is_constant, present_count, without_last }
+import ../measured { is_measured, sample_variance }
+import ../totals { Totals, pair_totals }
+
+pub proof fn constant_is_undefined(points: [Point], first: [i32?], second: [i32?]) {
+  require every point in points { is_measured(point, first, second) }
+  require is_constant(first) or is_constant(second)
+  claim every point in points { point.correlation is none and point.strength is none } by {
+    point_is_undefined(point, first, second)
+  }
+}
+
+proof fn point_is_undefined(point: Point, first: [i32?], second: [i32?]) {
+  require is_measured(point, first, second), is_constant(first) or is_constant(second)
+  claim point.correlation is none and point.strength is none
+
+  spec width = point.resolution
+  spec lag = point.delay.abs() / width
+  spec flat = if is_constant(first) { first } else { second }
+  spec value = if flat.find_where(sample => sample is not none) is some(at) {
+    Int(flat[at] else 0)
+  } else {
+    0
+  }
+
+  flat_averages(flat, width, value)
+  flat_totals(averages(first, width), averages(second, width), lag, value * width)
+  flat_totals(averages(second, width), averages(first, width), lag, value * width)
+}
+
+spec fn are_all(samples: [i32?], value: Int) -> Bool {
+  every sample in samples {
+    if sample is some(present) { present == value }
+  }
+}
+
+spec fn are_flat(items: [Average?], value: Int) -> Bool {
+  every item in items {
+    if item is some(present) { present.value == value and present.spread == 0 }
+  }
+}
+
+spec fn is_flat(of: Totals, value: Int) -> Bool {
+  of.sum == of.count * value and of.squares == of.count * value * value and of.spread == 0
+}
+
+proof fn flat_sums(block: [i32?], value: Int) {
+  require are_all(block, value)
+  claim sum_of(block) == present_count(block) * value
+  claim sum_of_squares(block) == present_count(block) * value * value
+}
+
+proof fn exact_rounding(whole: Int, denominator: Int) {
+  require denominator >= 1
+  claim rounded(whole * denominator, denominator) == whole
+}
+
+proof fn flat_average(block: [i32?], value: Int) {
+  require are_all(block, value)
+  claim if average(block) is some(found) { found.value == value * block.size and found.spread == 0 }
+
+  flat_sums(block, value)
+  spec count = present_count(block)
+  if count >= 1 {
+    exact_rounding(value * block.size, count)
+    exact_rounding(0, count * count)
+  }
+}
+
+proof fn flat_averages(samples: [i32?], width: Int, value: Int) {
+  require are_all(samples, value), width >= 1
+  claim are_flat(averages(samples, width), value * width)
+
+  prove every at in 0..samples.size / width {
+    if average(block_at(samples, width, at)) is some(found) {
+      found.value == value * width and found.spread == 0
+    }
+  } by {
+    flat_average(block_at(samples, width, at), value)
+  }
+}
+
+proof fn flat_totals(earlier: [Average?], later: [Average?], lag: Int, value: Int) {
+  decreases later.size
+
+  spec paired = pair_totals(earlier, later, lag)
+  claim if are_flat(earlier, value) {
+    is_flat(paired.earlier, value) and sample_variance(paired.earlier) == 0
+  }
+
+  claim if are_flat(later, value) {
+    is_flat(paired.later, value) and sample_variance(paired.later) == 0
+  }
+
+  if later.size >= 1 {
+    flat_totals(without_last(earlier), without_last(later), lag, value)
+  }
+}
