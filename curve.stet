@@ -6,8 +6,11 @@
 import big { Integer }
 import ./averages { averages }
 import ./direction { Direction }
-import ./measured { average_variance, describes, is_measured, is_ratio, sample_variance }
+import ./measured {
+  average_variance, describes, is_bounded, is_measured, is_ratio, sample_variance, shared_variance,
+}
 import ./moments { Moments }
+import ./proofs/bounded { pairs_are_bounded }
 import ./settings { Settings }
 import ./stream { Stream }
 import ./tally { PairSums, totals_match }
@@ -60,6 +63,7 @@ pub fn measure(direction: Direction, earlier: Stream, later: Stream) -> List<Poi
         later.lines[level],
         lag,
       )
+      proof pairs_are_bounded(earlier.history, later.history, width, lag)
       point = point_at(lag, 1 << level, sums)
       proof at_lag(point, lag, earlier.history, later.history)
       points.push(point)
@@ -94,11 +98,13 @@ pub fn mirrored(points: [Point]) -> List<Point> {
 }
 
 fn point_at(lag: Int, resolution: Resolution, sums: PairSums) -> Point {
+  proved require is_bounded(sums.exact())
   claim result.delay == lag * resolution and result.resolution == resolution
   claim describes(result, sums.exact())
 
   PairSums { products, earlier, later } = sums
   shared = covariance(later.count, products, earlier.sum, later.sum)
+  prove shared.value() == shared_variance(sums.exact())
   correlation = normalized(shared, variance_of_samples(earlier), variance_of_samples(later))
 
   // Samples can vary while their averages don't, and then the averages show no agreement.
@@ -131,6 +137,7 @@ fn covariance(count: Int, products: i128, x_sum: i128, y_sum: i128) -> Integer {
 // 1, and equal correlations come out equal.
 fn normalized(shared: Integer, x_variance: Integer, y_variance: Integer) -> Correlation? {
   spec variances = x_variance.value() * y_variance.value()
+  proved require shared.value() * shared.value() <= variances
   claim (result is none) == (variances == 0)
   claim if result is some(ratio) { is_ratio(ratio, shared.value(), variances) }
 

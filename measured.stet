@@ -46,6 +46,13 @@ pub spec fn average_variance(of: Totals) -> Int { of.count * of.squares - of.sum
 
 pub spec fn sample_variance(of: Totals) -> Int { average_variance(of) + of.count * of.spread }
 
+// Whether the exact correlation and strength are between -1 and 1.
+pub spec fn is_bounded(paired: PairTotals) -> Bool {
+  square = shared_variance(paired) * shared_variance(paired)
+  square <= sample_variance(paired.earlier) * sample_variance(paired.later)
+    and square <= average_variance(paired.earlier) * average_variance(paired.later)
+}
+
 // Whether a float is shared / sqrt(variances), if `divide_to_float` does as its comment says.
 pub spec fn is_ratio(ratio: F64, shared: Int, variances: Int) -> Bool {
   opaque

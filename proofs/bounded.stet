@@ -1,0 +1,155 @@
+// Why a correlation can't pass -1 or 1. This is the Cauchy-Schwarz inequality, in whole numbers.
+
+import ../averages { Average, average, averages, block_at, sum_of, sum_of_squares }
+import ../direct { present_count, without_last }
+import ../measured { average_variance, is_bounded, sample_variance, shared_variance }
+import ../totals { PairTotals, from_end, pair_totals }
+
+pub proof fn pairs_are_bounded(earlier: [i32?], later: [i32?], width: Int, lag: Int) {
+  spec paired = pair_totals(averages(earlier, width), averages(later, width), lag)
+  claim is_bounded(paired)
+
+  no_negative_spread(earlier, width)
+  no_negative_spread(later, width)
+  counts_and_spreads(averages(earlier, width), averages(later, width), lag)
+  cauchy_schwarz(averages(earlier, width), averages(later, width), lag)
+
+  // The variance of single samples is that of their averages, and what averaging hid.
+  spec x = paired.earlier
+  spec y = paired.later
+  larger_product(average_variance(x), average_variance(y), sample_variance(x), sample_variance(y))
+}
+
+proof fn larger_product(a: Int, b: Int, larger_a: Int, larger_b: Int) {
+  require 0 <= a <= larger_a, 0 <= b <= larger_b
+  claim a * b <= larger_a * larger_b
+}
+
+proof fn cauchy_schwarz(earlier: [Average?], later: [Average?], lag: Int) {
+  spec paired = pair_totals(earlier, later, lag)
+  spec x = average_variance(paired.earlier)
+  spec y = average_variance(paired.later)
+  spec shared = shared_variance(paired)
+  claim x >= 0 and y >= 0 and shared * shared <= x * y
+
+  mixed_variance(earlier, later, lag, 1, 0)
+  mixed_variance(earlier, later, lag, 0, 1)
+  mixed_variance(earlier, later, lag, y, -shared)
+  mixed_variance(earlier, later, lag, -shared, x + 1)
+  discriminant(x, y, shared)
+}
+
+spec fn form(x: Int, y: Int, shared: Int, a: Int, b: Int) -> Int {
+  a * a * x + 2 * a * b * shared + b * b * y
+}
+
+proof fn discriminant(x: Int, y: Int, shared: Int) {
+  require x >= 0, y >= 0
+  require form(x, y, shared, y, -shared) >= 0, form(x, y, shared, -shared, x + 1) >= 0
+  claim shared * shared <= x * y
+
+  prove form(x, y, shared, y, -shared) == y * (x * y - shared * shared)
+  prove if y == 0 {
+    form(x, y, shared, -shared, x + 1) == -(shared * shared) * (x + 2)
+  }
+}
+
+// The variance of a * x + b * y is never negative.
+proof fn mixed_variance(earlier: [Average?], later: [Average?], lag: Int, a: Int, b: Int) {
+  spec paired = pair_totals(earlier, later, lag)
+  spec mixed = form(
+    average_variance(paired.earlier),
+    average_variance(paired.later),
+    shared_variance(paired),
+    a,
+    b,
+  )
+  claim mixed >= 0
+
+  spec count = paired.later.count
+  spec offset = -(a * paired.earlier.sum + b * paired.later.sum)
+  squares_add_up(earlier, later, lag, a * count, b * count, offset)
+  prove squares_of(paired, a * count, b * count, offset) == count * mixed
+}
+
+// The sum of (a * x + b * y + c)^2 over the pairs, multiplied out.
+spec fn squares_of(paired: PairTotals, a: Int, b: Int, c: Int) -> Int {
+  form(paired.earlier.squares, paired.later.squares, paired.products, a, b)
+    + 2 * c * (a * paired.earlier.sum + b * paired.later.sum)
+    + c * c * paired.later.count
+}
+
+proof fn squares_add_up(earlier: [Average?], later: [Average?], lag: Int, a: Int, b: Int, c: Int) {
+  decreases later.size
+
+  spec paired = pair_totals(earlier, later, lag)
+  claim paired.earlier.count == paired.later.count >= 0
+  claim if paired.later.count == 0 { paired == PairTotals {} }
+  claim squares_of(paired, a, b, c) >= 0
+
+  if later.size >= 1 {
+    squares_add_up(without_last(earlier), without_last(later), lag, a, b, c)
+    if from_end(earlier, lag) is some(x) and from_end(later, 0) is some(y) {
+      spec term = a * x.value + b * y.value + c
+      spec before = pair_totals(without_last(earlier), without_last(later), lag)
+      prove squares_of(paired, a, b, c) == squares_of(before, a, b, c) + term * term
+    }
+  }
+}
+
+spec fn have_spreads(items: [Average?]) -> Bool {
+  every item in items {
+    if item is some(present) { present.spread >= 0 }
+  }
+}
+
+proof fn counts_and_spreads(earlier: [Average?], later: [Average?], lag: Int) {
+  require have_spreads(earlier), have_spreads(later)
+  decreases later.size
+
+  spec paired = pair_totals(earlier, later, lag)
+  claim paired.earlier.count >= 0 and paired.later.count >= 0
+  claim paired.earlier.spread >= 0 and paired.later.spread >= 0
+
+  if later.size >= 1 {
+    counts_and_spreads(without_last(earlier), without_last(later), lag)
+  }
+}
+
+proof fn no_negative_spread(samples: [i32?], width: Int) {
+  claim have_spreads(averages(samples, width))
+
+  if width >= 1 {
+    prove every at in 0..samples.size / width {
+      if average(block_at(samples, width, at)) is some(found) { found.spread >= 0 }
+    } by {
+      block_spread(block_at(samples, width, at))
+    }
+  }
+}
+
+proof fn block_spread(block: [i32?]) {
+  claim if average(block) is some(found) { found.spread >= 0 }
+
+  spec count = present_count(block)
+  spec sum = sum_of(block)
+  deviations(block, count, sum)
+  prove if count >= 1 { sum_of_squares(block) * count - sum * sum >= 0 }
+}
+
+// The sum of (a * sample - b)^2 over the samples that are present, multiplied out.
+proof fn deviations(block: [i32?], a: Int, b: Int) {
+  decreases block.size
+  claim a * a * sum_of_squares(block) - 2 * a * b * sum_of(block) + b * b * present_count(block)
+    >= 0
+
+  if block.size >= 1 {
+    deviations(without_last(block), a, b)
+    spec last = block[block.size - 1]
+    spec value = Int(last else 0)
+    prove sum_of(block) == sum_of(without_last(block)) + value
+    prove sum_of_squares(block) == sum_of_squares(without_last(block)) + value * value
+    prove present_count(block) == present_count(without_last(block)) + Int(last is not none)
+    prove (a * value - b) * (a * value - b) >= 0
+  }
+}
