@@ -8,7 +8,7 @@ import ./tally { ExactSums, Tally, keeps_up }
 pub type Direction { pub readonly tallies: List<Tally> } where tallies.size >= 1
 
 pub fn Direction.new(line_sizes: [Size]) -> Direction {
-  claim result.tallies.size == line_sizes.size and result.has_seen([], [])
+  claim result.line_sizes() == line_sizes and result.has_seen([], [])
 
   Direction { tallies: line_sizes.map(size => Tally.new(size)) }
 }
@@ -23,10 +23,11 @@ pub fn Direction.add(edit self, earlier: Stream, later: Stream, levels: Size) {
   }
 
   proved require @has_seen(without_last(earlier.history), without_last(later.history))
-  claim @tallies.size == (old @tallies).size and @has_seen(earlier.history, later.history)
+  claim @line_sizes() == (old self).line_sizes() and @has_seen(earlier.history, later.history)
 
   for level in 0..levels {
     invariant @tallies.size == (old @tallies).size and level <= @tallies.size
+    invariant every at, tally in @tallies { tally.size() == (old @tallies)[at].size() }
     invariant every at in 0..level { is_level(@tallies[at], at, earlier.history, later.history) }
     invariant every at in level..@tallies.size { identical(@tallies[at], (old @tallies)[at]) }
 
@@ -44,6 +45,8 @@ pub fn Direction.add(edit self, earlier: Stream, later: Stream, levels: Size) {
 pub fn Direction.exact_sums(self, later: Stream, lag: Int) -> ExactSums {
   @tallies[0].exact_sums(later.lines[0], lag)
 }
+
+pub spec fn Direction.line_sizes(self) -> [Size] { @tallies.map(tally => tally.size()) }
 
 pub spec fn Direction.has_seen(self, earlier: [i32?], later: [i32?]) -> Bool {
   every level, tally in @tallies { is_level(tally, level, earlier, later) }

@@ -50,7 +50,8 @@ pub type Correlator {
 }
   claim @first.history.size == @second.history.size
   claim @first.lines[0].size == @settings.exact_reach() + 1
-  claim @first.lines.size == @second.lines.size == @forward.tallies.size == @backward.tallies.size
+  claim @settings.allows(@first.line_sizes()) and @second.line_sizes() == @first.line_sizes()
+  claim @forward.line_sizes() == @first.line_sizes() == @backward.line_sizes()
   claim @forward.has_seen(@first.history, @second.history)
   claim @backward.has_seen(@second.history, @first.history)
 
@@ -167,7 +168,7 @@ fn Correlator.all_points(self) -> List<Point> {
 // Compares a stream that's sampled at a steady rate with its own past.
 pub type Autocorrelator { pub readonly settings: Settings, samples: Stream, direction: Direction }
   claim @samples.lines[0].size == @settings.exact_reach() + 1
-  claim @samples.lines.size == @direction.tallies.size
+  claim @settings.allows(@samples.line_sizes()) and @direction.line_sizes() == @samples.line_sizes()
   claim @direction.has_seen(@samples.history, @samples.history)
 
 pub fn Autocorrelator.new(wanted: Settings) -> Autocorrelator {

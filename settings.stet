@@ -29,10 +29,13 @@ pub data Settings {
 // so that a peak there can be seen to fall away.
 pub fn Settings.line_sizes(self) -> List<Size> {
   claim result.size >= 1 and result[0] == @exact_reach() + 1
+  claim @allows(result)
 
   var sizes = List<Size>(), steps: Int = @max_delay
   while steps >= @delays_per_level {
     decreases steps
+    invariant (steps - 1) << sizes.size < @max_delay <= steps << sizes.size
+    invariant 1 << sizes.size <= @max_delay
 
     sizes.push(@delays_per_level + 1)
     steps = steps.ceil_div(2)
@@ -44,3 +47,12 @@ pub fn Settings.line_sizes(self) -> List<Size> {
 
 // The longest delay that the finest level has.
 pub spec fn Settings.exact_reach(self) -> Int { min(@delays_per_level, @max_delay + 1) }
+
+// Whether lines of these sizes go a step past max_delay, in logarithmically many levels.
+pub spec fn Settings.allows(self, sizes: [Size]) -> Bool {
+  last = sizes.last() else return false
+  width = 1 << (sizes.size - 1)
+  width <= @max_delay <= (last - 2) * width
+    and last <= @delays_per_level + 1
+    and every level in 0..sizes.size - 1 { sizes[level] == @delays_per_level + 1 }
+}

@@ -25,7 +25,7 @@ pub type Stream {
 
 pub fn Stream.new(line_sizes: [Size]) -> Stream {
   claim result.history.size == 0
-  claim result.has_sizes(line_sizes)
+  claim result.line_sizes() == line_sizes
 
   // A product at level n is at most 2^(62 + 2n), and there's one for every 2^n samples. So the sums
   // of 2^(64 - n) samples stay within 2^126.
@@ -45,8 +45,7 @@ pub fn Stream.has_exact(self, delay: Int) -> Bool { -@lines[0].size < delay < @l
 pub fn Stream.push(edit self, sample: i32?) -> Size {
   require @size < @capacity
   claim @history == old @history + [sample]
-  claim @lines.size == (old @lines).size and 1 <= result <= @lines.size
-  claim every level, line in @lines { line.size == (old @lines)[level].size }
+  claim @line_sizes() == (old self).line_sizes() and 1 <= result <= @lines.size
   claim every level in 0..@lines.size { (level < result) == finishes_block(@history.size, level) }
 
   @size += 1
@@ -121,9 +120,7 @@ fn rescaled(spread: i128, numerator: i128, denominator: i128) -> i128 {
     else panic("a scaled variance fits in 125 bits")
 }
 
-pub spec fn Stream.has_sizes(self, sizes: [Size]) -> Bool {
-  @lines.size == sizes.size and every level, line in @lines { line.size == sizes[level] }
-}
+pub spec fn Stream.line_sizes(self) -> [Size] { @lines.map(line => line.size) }
 
 // Whether a stream of this size has just finished a block at a level.
 pub spec fn finishes_block(size: Int, level: Int) -> Bool {

@@ -26,7 +26,7 @@ pub data PairSums { products: i128, earlier: Moments, later: Moments }
 pub data ExactSums { pairs: Int, products: i128 }
 
 pub fn Tally.new(size: Size) -> Tally {
-  claim result.has_seen([], [])
+  claim result.size() == size and result.has_seen([], [])
 
   Tally {
     products: List.filled(size, i128(0)),
@@ -81,6 +81,8 @@ pub fn Tally.sums(self, earlier: Line, later: Line) -> List<PairSums> {
 
   sums
 }
+
+pub spec fn Tally.size(self) -> Size { @products.size }
 
 pub spec fn PairSums.exact(self) -> PairTotals {
   PairTotals { products: @products, earlier: @earlier.exact(), later: @later.exact() }
