@@ -51,9 +51,16 @@ pub fn measure(direction: Direction, earlier: Stream, later: Stream) -> List<Poi
     point.delay >= 0 and is_measured(point, earlier.history, later.history)
   }
 
+  claim every level, size in direction.line_sizes() { has_lags(result, level, 0, size) }
+
   var points = List<Point>()
   for level, tally in direction.tallies {
+    invariant every done in 0..level { has_lags(points, done, 0, direction.line_sizes()[done]) }
+
     for lag, sums in tally.sums(earlier.lines[level], later.lines[level]) {
+      invariant every done in 0..level { has_lags(points, done, 0, direction.line_sizes()[done]) }
+      invariant has_lags(points, level, 0, lag)
+
       spec width = 1 << level
       proof totals_match(
         tally,
@@ -93,6 +100,9 @@ pub fn sharpest(points: [Point]) -> List<Point> {
 // Returns the points of the other direction, without delay 0, which both directions have.
 pub fn mirrored(points: [Point]) -> List<Point> {
   claim if is_in_order(points) { is_in_order(result.reversed()) }
+  claim every point in points {
+    if point.delay > 0 { has_point(result, -point.delay, point.resolution) }
+  }
 
   points.filter(point => point.delay > 0).map(point => Point { ..point, delay: -point.delay })
 }
@@ -153,6 +163,15 @@ pub spec fn is_in_order(points: [Point]) -> Bool {
   }
 }
 
+// Whether there's a point for each of a level's lags in from..to.
+pub spec fn has_lags(points: [Point], level: Int, from: Int, to: Int) -> Bool {
+  level >= 0 and every lag in from..to { has_point(points, lag * (1 << level), 1 << level) }
+}
+
+pub spec fn has_point(points: [Point], delay: Int, resolution: Int) -> Bool {
+  any point in points { point.delay == delay and point.resolution == resolution }
+}
+
 // The claims' own versions of `is_trusted` and `shows_constant`, so that a slip in one can't change
 // both the code and its rule.
 pub spec fn is_reliable(point: Point, settings: Settings) -> Bool {
@@ -170,4 +189,20 @@ proof fn at_lag(point: Point, lag: Int, earlier: [i32?], later: [i32?]) {
   require describes(point, pair_totals(averages(earlier, width), averages(later, width), lag))
 
   claim is_measured(point, earlier, later)
+}
+
+pub proof fn has_both_ways(behind: [Point], ahead: [Point], all: [Point], level: Int, size: Int) {
+  require has_lags(behind, level, 0, size), has_lags(ahead, level, 0, size)
+  require every point in behind {
+    if point.delay > 0 { has_point(all, -point.delay, point.resolution) }
+  }
+
+  require every point in ahead { has_point(all, point.delay, point.resolution) }
+  claim has_lags(all, level, 1 - size, size)
+
+  spec width = 1 << level
+  prove every lag in 1 - size..size { has_point(all, lag * width, width) } by {
+    prove if lag < 0 { has_point(behind, -lag * width, width) }
+    prove if lag >= 0 { has_point(ahead, lag * width, width) }
+  }
 }

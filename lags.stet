@@ -6,7 +6,7 @@
 pub module
 
 import ./best { is_best_delay }
-import ./curve { is_in_order, measure, mirrored, sharpest }
+import ./curve { has_both_ways, has_lags, is_in_order, measure, mirrored, sharpest }
 import ./direct { is_constant, pair_count, pairs_at, product_sum }
 import ./direction { Direction }
 import ./forgetting { is_forgetting_time }
@@ -161,8 +161,17 @@ pub fn Correlator.best_delay(self) -> BestDelay {
 // Every delay of every level, in both directions.
 fn Correlator.all_points(self) -> List<Point> {
   claim every point in result { is_measured(point, @first.history, @second.history) }
+  claim every level, size in @first.line_sizes() { has_lags(result, level, 1 - size, size) }
 
-  mirrored(measure(@backward, @second, @first)) + measure(@forward, @first, @second)
+  behind = measure(@backward, @second, @first)
+  ahead = measure(@forward, @first, @second)
+  spec following = ahead
+  points = mirrored(behind) + ahead
+  prove every level, size in @first.line_sizes() { has_lags(points, level, 1 - size, size) } by {
+    has_both_ways(behind, following, points, level, size)
+  }
+
+  points
 }
 
 // Compares a stream that's sampled at a steady rate with its own past.
