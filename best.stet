@@ -22,6 +22,13 @@ pub fn best_delay(points: [Point], settings: Settings) -> BestDelay {
     is_convincing(best, settings) and any point in points { identical(point, best) }
   }
 
+  // However far the search climbs, it never names an edge, or wanders off to another peak.
+  claim if result is :found(best) {
+    is_surrounded(best, points, settings)
+      and highest(points, settings) is some(top)
+      and (best.delay - top.delay).abs() <= 2 * (best.resolution - top.resolution)
+  }
+
   claim (result is :found(_) | :out_of_reach)
     == any point in points { is_convincing(point, settings) }
 
@@ -33,6 +40,7 @@ pub fn best_delay(points: [Point], settings: Settings) -> BestDelay {
     decreases Int.max_value() - best.resolution
     invariant highest(points, settings) is some(top)
       and identical(settled(top, points, settings), settled(best, points, settings))
+      and (best.delay - top.delay).abs() <= 2 * (best.resolution - top.resolution)
 
     nearby = points.filter(point => is_just_above(point, best))
     best = winner(nearby, settings) else return :out_of_reach

@@ -1,6 +1,6 @@
 // Decides how long a stream takes to forget its past, or why that can't be said.
 
-import ./curve { Point, is_reliable, is_trusted, is_undefined, shows_constant }
+import ./curve { Point, is_in_order, is_reliable, is_trusted, is_undefined, shows_constant }
 import ./settings { Settings }
 
 // 1/e. A stream whose correlation is e^(-delay / t) falls to this after t samples.
@@ -26,10 +26,16 @@ pub fn forgetting_time(points: [Point], settings: Settings) -> ForgettingTime {
     result is :constant | :too_few_pairs
   }
 
+  // A crossing never runs backward.
+  claim if result is :found(crossing) and is_in_order(points) and points[0].delay >= 0 {
+    0 <= crossing.after < crossing.by
+  }
+
   // Any stream that varies agrees with itself perfectly at delay 0.
   var after = 0, remembered = 1.0
   for at, point in points {
     invariant identical((after, remembered), last_known(points[..at], settings))
+    invariant after == 0 or any earlier in points[..at] { earlier.delay == after }
     invariant every earlier in points[..at] { not shows_forgetting(earlier, settings) }
 
     if point.delay == 0 or not is_trusted(point, settings) { continue }

@@ -1,6 +1,6 @@
 // Curves that are made by hand, so that each crossing can be worked out exactly.
 
-import ./curve { Resolution }
+import ./curve { Correlation, Resolution }
 
 const wanted = Settings { max_delay: 100, min_pairs: 10 }
 
@@ -45,4 +45,19 @@ test "the straight line goes across delays that have too few pairs or no correla
 test "with no point before the crossing, the straight line starts from 1 at delay 0" {
   points = [point(0, 1, 1.0), point(1, 1, none, pairs: 0), point(2, 1, 0.0)]
   expect_crossing(points, 0, 2, 2.0 * (1.0 - (-1.0).exp()))
+}
+
+test "the time is never outside its crossing" (
+  start: u32,
+  span: u32,
+  a: Correlation,
+  b: Correlation,
+) {
+  level = (-1.0).exp()
+  above = each(max(a, level.nextafter(1.0)), level.nextafter(1.0), 1.0)
+  below = each(min(b, level), level, -1.0)
+  after = Int(start) + 1
+  by = after + span + 1
+  expect forgetting_time([point(after, 1, above), point(by, 1, below)], wanted) is :found(crossing)
+    and F64(after) <= crossing.time <= F64(by)
 }

@@ -239,6 +239,7 @@ pub fn Autocorrelator.curve(self) -> List<Point> {
 // Returns the delay at which the correlation first falls to 1/e, or the reason that there's none.
 pub fn Autocorrelator.forgetting_time(self) -> ForgettingTime {
   claim is_forgetting_time(result, @curve(), @settings)
+  claim if result is :found(crossing) { 0 <= crossing.after < crossing.by }
   claim if is_constant(@samples.history) { result is :constant | :too_few_pairs }
 
   forgetting.forgetting_time(@curve(), @settings)
