@@ -7,7 +7,8 @@ import big { Integer }
 import ./averages { averages }
 import ./direction { Direction }
 import ./measured {
-  average_variance, describes, is_bounded, is_measured, is_ratio, sample_variance, shared_variance,
+  average_variance, describes, is_bounded, is_measured, is_mirror, is_ratio, sample_variance,
+  shared_variance,
 }
 import ./moments { Moments }
 import ./proofs/bounded { pairs_are_bounded }
@@ -100,6 +101,10 @@ pub fn sharpest(points: [Point]) -> List<Point> {
 // Returns the points of the other direction, without delay 0, which both directions have.
 pub fn mirrored(points: [Point]) -> List<Point> {
   claim if is_in_order(points) { is_in_order(result.reversed()) }
+  claim every point in result {
+    point.delay < 0 and any given in points { is_mirror(point, given) }
+  }
+
   claim every point in points {
     if point.delay > 0 { has_point(result, -point.delay, point.resolution) }
   }

@@ -22,6 +22,8 @@ pub spec fn is_measured(point: Point, first: [i32?], second: [i32?]) -> Bool {
 }
 
 pub spec fn describes(point: Point, paired: PairTotals) -> Bool {
+  opaque
+
   x = paired.earlier
   y = paired.later
   if point.pairs != y.count { return false }
@@ -65,6 +67,20 @@ pub spec fn is_ratio(ratio: F64, shared: Int, variances: Int) -> Bool {
         and ratio == if shared < 0 { -square.sqrt() } else { square.sqrt() }
     }
   }
+}
+
+// Swapping the streams turns a point into its mirror image.
+pub proof fn mirror_is_measured(point: Point, given: Point, first: [i32?], second: [i32?]) {
+  about is_mirror(point, given), is_measured(given, second, first)
+  claim if is_mirror(point, given) and is_measured(given, second, first) {
+    is_measured(point, first, second)
+  }
+}
+
+pub spec fn is_mirror(point: Point, given: Point) -> Bool {
+  opaque
+
+  given.delay > 0 and identical(point, Point { ..given, delay: -given.delay })
 }
 
 // At the finest level, a point counts the same pairs that `exact_sums` does.
