@@ -74,6 +74,7 @@ pub fn Correlator.new(wanted: Settings) -> Correlator {
 // Adds the next sample of each stream. Pass none for one that's missing.
 pub fn Correlator.add(edit self, first: i32?, second: i32?) fails Full {
   claim fails == (old @first.size >= old @first.capacity)
+  claim if fails { @first.history.size >= 1 << 33 }
   claim if fails { identical(self, old self) }
   claim identical(@settings, old @settings)
   claim never allocates
@@ -190,6 +191,7 @@ pub fn Autocorrelator.new(wanted: Settings) -> Autocorrelator {
 // Adds the next sample. Pass none if it's missing.
 pub fn Autocorrelator.add(edit self, sample: i32?) fails Full {
   claim fails == (old @samples.size >= old @samples.capacity)
+  claim if fails { @samples.history.size >= 1 << 33 }
   claim if fails { identical(self, old self) }
   claim if succeeds { @samples.history == old @samples.history + [sample] }
   claim identical(@settings, old @settings)

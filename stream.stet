@@ -19,7 +19,7 @@ pub type Stream {
   // Every sample so far. It's only there for proofs, and takes no memory.
   pub readonly history: ProofOnly<List<i32?>> = proof_only([]),
 } where 1 <= lines.size <= 32 and halves.size == lines.size
-  claim @size == @history.size
+  claim @size == @history.size and @capacity >= 1 << 33
   claim every level, line in @lines { line.has_seen(averages(@history, 1 << level)) }
   claim every level, half in @halves { half.is_kept(@history, level, @lines.size) }
 
