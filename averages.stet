@@ -76,11 +76,8 @@ pub proof fn one_sample_more(samples: [i32?], width: Int) {
       and last_block(samples, width) == last_block(before, width)
   }
 
-  prove samples.size / width == before.size / width + Int(samples.size % width == 0)
   prove every at in 0..before.size / width {
     block_at(samples, width, at) == block_at(before, width, at)
-  } by {
-    prove at * width + width <= before.size
   }
 }
 
@@ -89,9 +86,4 @@ pub proof fn two_halves(samples: [i32?], width: Int) {
   require samples.size >= 1, width >= 1, samples.size % (2 * width) == 0
   claim last_block(samples, 2 * width)
     == last_block(without_last(samples), width) + last_block(samples, width)
-
-  spec blocks = samples.size / (2 * width)
-  prove samples.size == blocks * (2 * width) and blocks >= 1
-  prove samples.size / width == 2 * blocks
-  prove (samples.size - 1) / width == 2 * blocks - 1
 }

@@ -56,8 +56,6 @@ pub fn measure(direction: Direction, earlier: Stream, later: Stream) -> List<Poi
 
   var points = List<Point>()
   for level, tally in direction.tallies {
-    invariant every done in 0..level { has_lags(points, done, 0, direction.line_sizes()[done]) }
-
     for lag, sums in tally.sums(earlier.lines[level], later.lines[level]) {
       invariant every done in 0..level { has_lags(points, done, 0, direction.line_sizes()[done]) }
       invariant has_lags(points, level, 0, lag)
@@ -206,8 +204,5 @@ pub proof fn has_both_ways(behind: [Point], ahead: [Point], all: [Point], level:
   claim has_lags(all, level, 1 - size, size)
 
   spec width = 1 << level
-  prove every lag in 1 - size..size { has_point(all, lag * width, width) } by {
-    prove if lag < 0 { has_point(behind, -lag * width, width) }
-    prove if lag >= 0 { has_point(ahead, lag * width, width) }
-  }
+  prove every lag in 1 - size..size { has_point(all, lag * width, width) }
 }

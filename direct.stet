@@ -1,4 +1,5 @@
 // The direct calculation over whole streams, which the finest level is proved to match.
+// averages.stet, totals.stet and measured.stet extend it to every level and to the correlations.
 
 // The sample at a position, or none if it's missing or the stream doesn't reach there.
 pub spec fn sample_at(samples: [i32?], at: Int) -> i32? {

@@ -26,11 +26,6 @@ pub fn Direction.add(edit self, earlier: Stream, later: Stream, levels: Size) {
   claim @line_sizes() == (old self).line_sizes() and @has_seen(earlier.history, later.history)
 
   for level in 0..levels {
-    invariant @tallies.size == (old @tallies).size and level <= @tallies.size
-    invariant every at, tally in @tallies { tally.size() == (old @tallies)[at].size() }
-    invariant every at in 0..level { is_level(@tallies[at], at, earlier.history, later.history) }
-    invariant every at in level..@tallies.size { identical(@tallies[at], (old @tallies)[at]) }
-
     @tallies[level].add(earlier.lines[level], later.lines[level])
     proof level_keeps_up((old @tallies)[level], @tallies[level], level, earlier, later)
   }

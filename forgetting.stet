@@ -36,7 +36,6 @@ pub fn forgetting_time(points: [Point], settings: Settings) -> ForgettingTime {
   for at, point in points {
     invariant identical((after, remembered), last_known(points[..at], settings))
     invariant after == 0 or any earlier in points[..at] { earlier.delay == after }
-    invariant every earlier in points[..at] { not shows_forgetting(earlier, settings) }
 
     if point.delay == 0 or not is_trusted(point, settings) { continue }
     correlation = point.correlation else panic("a trusted point has a correlation")

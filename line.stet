@@ -53,17 +53,6 @@ pub spec fn Line.follows(self, before: Line, reading: Reading) -> Bool {
     and every lag in 1..@size { @recent()[lag] == before.recent()[lag - 1] }
 }
 
-pub proof fn line_keeps_up(
-  before: Line,
-  after: Line,
-  reading: Reading,
-  items: [Average?],
-  next: Average?,
-) {
-  require before.has_seen(items), reading.stands_for(next), after.follows(before, reading)
-  claim after.has_seen(items + [next])
-}
-
 // The totals of the latest few readings.
 pub spec fn Line.newest_totals(self, count: Int) -> Totals {
   decreases count

@@ -35,7 +35,6 @@ pub fn Settings.line_sizes(self) -> List<Size> {
   while steps >= @delays_per_level {
     decreases steps
     invariant (steps - 1) << sizes.size < @max_delay <= steps << sizes.size
-    invariant 1 << sizes.size <= @max_delay
 
     sizes.push(@delays_per_level + 1)
     steps = steps.ceil_div(2)

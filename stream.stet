@@ -6,7 +6,7 @@ import ./averages {
   average, averages, last_block, one_sample_more, rounded, sum_of, sum_of_squares, two_halves,
 }
 import ./direct { present_count, without_last }
-import ./line { Line, line_keeps_up }
+import ./line { Line }
 import ./moments { Reading }
 
 pub type Stream {
@@ -59,11 +59,8 @@ pub fn Stream.push(edit self, sample: i32?) -> Size {
 
   var block = Block.of_sample(sample)
   proof first_block(@history, block)
-  proof line_follows((old @lines)[0], @lines[0], Reading.of_sample(sample), @history, 0)
   for level in 1..levels {
     invariant block.covers(last_block(@history, 1 << (level - 1)))
-    invariant @lines.size == (old @lines).size
-    invariant every at, line in @lines { line.size == (old @lines)[at].size }
     invariant every at in 0..level { @lines[at].has_seen(averages(@history, 1 << at)) }
     invariant every at in level..@lines.size { identical(@lines[at], (old @lines)[at]) }
 

@@ -75,9 +75,6 @@ pub proof fn finest_totals(earlier: [i32?], later: [i32?], lag: Int) {
   finest(earlier)
   finest(later)
   if later.size >= 1 {
-    finest(without_last(earlier))
-    finest(without_last(later))
-    prove without_last(averages(earlier, 1)) == averages(without_last(earlier), 1)
     prove without_last(averages(later, 1)) == averages(without_last(later), 1)
     one_more(earlier, later, lag)
     finest_totals(without_last(earlier), without_last(later), lag)

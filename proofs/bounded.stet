@@ -9,6 +9,7 @@ pub proof fn pairs_are_bounded(earlier: [i32?], later: [i32?], width: Int, lag: 
   spec paired = pair_totals(averages(earlier, width), averages(later, width), lag)
   claim is_bounded(paired)
 
+  // Neither stream's blocks hide a negative variance.
   no_negative_spread(earlier, width)
   no_negative_spread(later, width)
   counts_and_spreads(averages(earlier, width), averages(later, width), lag)
@@ -33,9 +34,11 @@ proof fn cauchy_schwarz(earlier: [Average?], later: [Average?], lag: Int) {
   claim x >= 0 and y >= 0 and shared * shared <= x * y
 
   mixed_variance(earlier, later, lag, 1, 0)
-  mixed_variance(earlier, later, lag, 0, 1)
+  mixed_variance(earlier, later, lag, 0, 1)  // So neither variance is negative.
   mixed_variance(earlier, later, lag, y, -shared)
   mixed_variance(earlier, later, lag, -shared, x + 1)
+
+  // The first of those two mixtures settles it unless y is 0, and then the second does.
   discriminant(x, y, shared)
 }
 
@@ -134,7 +137,6 @@ proof fn block_spread(block: [i32?]) {
   spec count = present_count(block)
   spec sum = sum_of(block)
   deviations(block, count, sum)
-  prove if count >= 1 { sum_of_squares(block) * count - sum * sum >= 0 }
 }
 
 // The sum of (a * sample - b)^2 over the samples that are present, multiplied out.

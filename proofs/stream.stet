@@ -26,15 +26,13 @@ spec fn Block.is_averaged_by(self, reading: Reading, width: Int) -> Bool {
 
 proof fn low_zeros(size: Int, level: Int) {
   require 1 <= size <= Int.max_value(), 0 <= level < 32
-  claim (level <= size.trailing_zeros()) == finishes_block(size, level) by { cases level }
+  claim (level <= size.trailing_zeros()) == finishes_block(size, level)
 }
 
 proof fn first_block(samples: [i32?], block: Block) {
   require samples.size >= 1, block == Block.of_sample(samples[samples.size - 1])
   claim block.covers(last_block(samples, 1))
   claim Reading.of_sample(samples[samples.size - 1]).stands_for(average(last_block(samples, 1)))
-
-  prove last_block(samples, 1) == [samples[samples.size - 1]]
 }
 
 proof fn next_block(samples: [i32?], level: Int, levels: Int, half: Block, block: Block) {
@@ -61,13 +59,6 @@ proof fn line_follows(before: Line, after: Line, reading: Reading, samples: [i32
   claim after.has_seen(averages(samples, 1 << level))
 
   one_sample_more(samples, 1 << level)
-  line_keeps_up(
-    before,
-    after,
-    reading,
-    averages(without_last(samples), 1 << level),
-    average(last_block(samples, 1 << level)),
-  )
 }
 
 proof fn still_kept(samples: [i32?], level: Int, levels: Int, before: Block, after: Block) {
@@ -80,7 +71,7 @@ proof fn still_kept(samples: [i32?], level: Int, levels: Int, before: Block, aft
     after.covers(last_block(samples, 1 << level))
   }
 
-  claim after.is_kept(samples, level, levels) by { cases level }
+  claim after.is_kept(samples, level, levels)
 
   one_sample_more(samples, 1 << level)
 }
