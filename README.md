@@ -71,15 +71,23 @@ The best delay is the point with the highest `correlation`, of those that have `
 With that `max_delay`, an hour of paired samples took 0.6 s, in under 1 MB (bench/hour.stet).
 
 ## What's proved
-- At the finest level, the product sums and pair counts equal a direct calculation over all the samples so far (direct.stet), with the missing ones left out pair by pair. That holds for one stream or two, at every delay that the level has.
-- A best delay has at least `min_pairs` pairs and `min_strength` strength.
-- A forgetting time is found exactly when some point of the curve after 0 has `min_pairs` pairs and has fallen to 1/e, and the crossing ends at the first such point.
-- `add` allocates no memory, and changes nothing when it fails.
+These hold for any samples, gaps and settings, in every call that returns.
+- **Exact sums.** At the finest level, the product sums and pair counts equal a direct calculation over all the samples so far (direct.stet), with the missing ones left out pair by pair. That holds for one stream or two, at every delay that the level has.
+- **Points.** At every level, a point's `pairs`, and the whole-number covariance and variances behind its `correlation` and `strength`, equal a direct calculation over the blocks' averages (measured.stet). At the finest level, `pairs` is the count that `exact_sums` gives. A point has no correlation exactly when a variance is 0. A curve's points are in order of delay.
+- **Constant streams.** If a stream's samples are all equal, no point has a correlation or a strength, and no best delay or forgetting time is given.
+- **The range.** Before it's rounded to a float, each correlation and strength is between -1 and 1.
+- **The best delay** is one of those points, with at least `min_pairs` pairs and `min_strength` strength. It's chosen from every delay of every level, by exactly the rules above and in NOTES.md, including ties, neighbors and each reason for naming none. If it takes the place of a higher point, it's less than twice its own resolution away from that one.
+- **The forgetting time** is found exactly when some point of the curve after 0 has `min_pairs` pairs and has fallen to 1/e. `by` is the first such point, `after` is the last one before it that has a correlation and `min_pairs` pairs (or else 0), and `time` is the straight-line formula between them, in floats. If there's no crossing, `longer_than` gives the last delay after 0 that has both.
+- **Memory.** The levels reach a step past `max_delay`. There are at most 1 + log2(`max_delay`) of them, each of at most `delays_per_level` + 1 delays, and `add` allocates no memory.
+- **`add`** takes at least 2^33 samples, and changes nothing when it fails.
+
+The proofs take the claims of Stet's `big` package as given. They stop at a correlation's last step, which is one division by `big` and a square root. That this rounds to the right float is tested. That the float is still between -1 and 1 is checked on every call, by the type `Correlation`.
+
+That no sum overflows before `Full`, and that the settings are in range, are also checked at run time.
 
 The rest is only tested:
-- Each point's `pairs`, `correlation` and `strength`, at every level, against a plain calculation over whole streams. That includes the range of -1 to 1, and that a constant stream has no correlation.
-- That a best delay is named when one qualifies, that it's the highest of the points, and that known echoes are found, from a millisecond to an hour.
-- The forgetting time within its crossing, on streams whose memory is known.
-- That the number of levels is logarithmic in `max_delay`, and where `Full` begins.
-
-That no sum overflows before `Full`, and that the settings are in range, are checked at run time.
+- Each point's `correlation` and `strength` as floats, against a separate plain calculation. That includes that a variance is 0 only where a stream is constant.
+- Which delays `curve` returns, and that each comes from the finest level that reaches it.
+- That rounding never puts a forgetting `time` outside its crossing.
+- That known echoes are found, from a millisecond to an hour, and that known memories are measured.
+- The default settings, and exactly where `Full` begins.
