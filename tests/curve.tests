@@ -1,4 +1,4 @@
-import lags { Correlator, DelaysPerLevel, MaxDelay, Settings }
+import lags { Autocorrelator, Correlator, DelaysPerLevel, MaxDelay, Settings }
 import random
 import ./direct { Samples }
 
@@ -93,4 +93,26 @@ test "the curve goes one step past max_delay, in logarithmically many points" {
       < curve[at].delay - curve[at - 1].delay
       <= max(curve[at].resolution, curve[at - 1].resolution)
   }
+}
+
+test "each delay of the curve comes from the finest level that reaches it" {
+  max_delay: MaxDelay = each(1, 4, 17, 1000, 3_600_000, 1 << 32)
+  delays_per_level: DelaysPerLevel = each(4, 5, 16)
+  var expected: List<(Int, Int)> = [(0, 1)], delay = 0, resolution = 1
+  while delay - resolution < max_delay {
+    if delay == delays_per_level * resolution { resolution *= 2 }
+    delay = (delay + 1).round_up(resolution)
+    expected.push((delay, resolution))
+  }
+
+  settings = Settings { max_delay, delays_per_level }
+  var one = Autocorrelator.new(settings), two = Correlator.new(settings)
+  for at in 0..each(0, 100) {
+    one.add(i32(at * at % 7))
+    two.add(i32(at * at % 7), i32(at % 5))
+  }
+
+  behind = expected[1..].reversed().map(place => (-place.0, place.1))
+  expect one.curve().map(point => (point.delay, Int(point.resolution))) == expected
+  expect two.curve().map(point => (point.delay, Int(point.resolution))) == behind + expected
 }
