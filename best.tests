@@ -60,3 +60,13 @@ test "the search climbs as many levels as it has to, and takes the best nearby p
   points = [strong(8, 1, 0.9), strong(6, 2, 0.7), strong(10, 2, 0.8), strong(4, 4, 0.65)]
   expect best_delay(points + with_neighbors(peak), wanted) == :found(peak)
 }
+
+test "a point on a slope doesn't take an edge's place, whichever way the slope runs" {
+  side = each(1, -1)
+  edge = strong(8 * side, 1, 0.9)
+  slope = [strong(8 * side, 2, 0.6), strong(10 * side, 2, 0.7), strong(12 * side, 2, 0.8)]
+  expect best_delay([edge] + slope, wanted) == :out_of_reach
+
+  peak = strong(12 * side, 4, 0.75)
+  expect best_delay([edge] + slope + with_neighbors(peak), wanted) == :found(peak)
+}

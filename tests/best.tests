@@ -110,6 +110,15 @@ test "a peak beyond max_delay, or beyond the delays with enough pairs, isn't nam
   expect best_of_echo(source, sign * 300, Settings { max_delay: 5000 }) == :out_of_reach
 }
 
+test "a delay on the slope up to the peak isn't named" {
+  // Noise makes the last delay of a level the highest, some way short of the true 40.
+  source = drifting(867, 3040, 1000.0)
+  first = plus(source[40..], noise(868, 3000))
+  second = plus(source, noise(869, 3000))
+  expect best_of(first, second, Settings { max_delay: 1000 }) is :found(point)
+    and (point.delay - 40).abs() < point.resolution
+}
+
 test "of a repeating pattern's equal peaks, the shortest is named" {
   sawtooth = List.filled_by(400, at => i32(at % 6))
   settings = Settings { max_delay: 100 }
