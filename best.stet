@@ -22,6 +22,8 @@ pub fn best_delay(points: [Point], settings: Settings) -> BestDelay {
     is_convincing(best, settings) and any point in points { identical(point, best) }
   }
 
+  claim if result is :found(best) { is_local_best(best, points, settings) }
+
   // However far the search climbs, it never names an edge, or wanders off to another peak.
   claim if result is :found(best) {
     is_surrounded(best, points, settings)
@@ -110,6 +112,18 @@ pub spec fn is_convincing(point: Point, settings: Settings) -> Bool {
     and point.pairs >= settings.min_pairs
     and point.strength is some(strength)
     and strength >= settings.min_strength
+}
+
+// Whether no reliable point a step from this one, on its level, agrees better.
+pub spec fn is_local_best(best: Point, points: [Point], settings: Settings) -> Bool {
+  height = best.correlation else return false
+  every point in points {
+    if point.resolution == best.resolution
+        and (point.delay - best.delay).abs() == best.resolution
+        and is_reliable(point, settings) {
+      point.correlation is some(beside) and beside <= height
+    }
+  }
 }
 
 // The whole rule, as README.md and NOTES.md give it. It shares nothing with the code above.
