@@ -16,6 +16,6 @@
 
 ## Other rules
 - If delays tie for best, the finer one wins, then the shorter, and then the positive one.
-- A best delay needs a neighbor one step to either side, on its own level, that has enough pairs and a correlation. Without a correlation, a neighbor can't show that the curve falls away.
-- If the best point lacks a neighbor, as the last delay of a level does, the best qualifying point of the next level takes its place, of those at most one of that level's steps away. That repeats until a point has both neighbors. If there's none to take its place, the delay is out of reach.
+- A best delay needs a neighbor one step to either side, on its own level, that has enough pairs and a correlation that's no higher than its own. Without a correlation, a neighbor can't show that the curve falls away.
+- If the best point lacks such a neighbor, as the last delay of a level and a point on a slope do, the best qualifying point of the next level takes its place, of those at most one of that level's steps away. That repeats until a point has both neighbors. If there's none to take its place, the delay is out of reach.
 - The forgetting time passes over delays that have too few pairs or no correlation, and draws its straight line across them.

@@ -76,7 +76,7 @@ These hold for any samples, gaps and settings, in every call that returns.
 - **Points.** At every level, a point's `pairs`, and the whole-number covariance and variances behind its `correlation` and `strength`, equal a direct calculation over the blocks' averages (measured.stet). At the finest level, `pairs` is the count that `exact_sums` gives. A point has no correlation exactly when a variance is 0. A curve's points are in order of delay.
 - **Constant streams.** If a stream's samples are all equal, no point has a correlation or a strength, and no best delay or forgetting time is given.
 - **The range.** Before it's rounded to a float, each correlation and strength is between -1 and 1.
-- **The best delay** is one of those points, with at least `min_pairs` pairs and `min_strength` strength. It's chosen from every delay of every level, by exactly the rules above and in NOTES.md, including ties, neighbors and each reason for naming none. If it takes the place of a higher point, it's less than twice its own resolution away from that one.
+- **The best delay** is one of those points, with at least `min_pairs` pairs and `min_strength` strength. Both of its neighbors have `min_pairs` pairs, and neither has a higher correlation. It's chosen from every delay of every level, by exactly the rules above and in NOTES.md, including ties, neighbors and each reason for naming none. If it takes the place of a higher point, it's less than twice its own resolution away from that one.
 - **The forgetting time** is found exactly when some point of the curve after 0 has `min_pairs` pairs and has fallen to 1/e. `by` is the first such point, `after` is the last one before it that has a correlation and `min_pairs` pairs (or else 0), and `time` is the straight-line formula between them, in floats. If there's no crossing, `longer_than` gives the last delay after 0 that has both.
 - **Memory.** The levels reach a step past `max_delay`. There are at most 1 + log2(`max_delay`) of them, each of at most `delays_per_level` + 1 delays in each direction, and `add` allocates no memory.
 - **`add`** takes at least 2^33 samples, and changes nothing when it fails.

@@ -11,8 +11,8 @@ pub type BestDelay =
   | too_few_pairs
   // No delay that has min_pairs pairs reaches min_strength.
   | too_weak
-  // The best lies at the edge of the delays that have min_pairs pairs, so the real peak may be
-  // further out. It takes more samples or a longer max_delay to tell.
+  // The best lies at the edge of the delays that have min_pairs pairs, or on a slope, so the real
+  // peak may be further out. It takes more samples or a longer max_delay to tell.
   | out_of_reach
 
 pub fn best_delay(points: [Point], settings: Settings) -> BestDelay {
@@ -22,11 +22,11 @@ pub fn best_delay(points: [Point], settings: Settings) -> BestDelay {
     is_convincing(best, settings) and any point in points { identical(point, best) }
   }
 
-  claim if result is :found(best) { is_local_best(best, points, settings) }
-
-  // However far the search climbs, it never names an edge, or wanders off to another peak.
+  // However far the search climbs, it never names an edge or a slope, or wanders off to another
+  // peak.
   claim if result is :found(best) {
     is_surrounded(best, points, settings)
+      and is_local_best(best, points, settings)
       and highest(points, settings) is some(top)
       and (best.delay - top.delay).abs() <= 2 * (best.resolution - top.resolution)
   }
@@ -36,9 +36,9 @@ pub fn best_delay(points: [Point], settings: Settings) -> BestDelay {
 
   var best = winner(points, settings) else return why_none_qualifies(points, settings)
 
-  // A point that's missing a neighbor may only be on the way up to the peak. The level above sees
-  // further, so it's asked where the peak is.
-  while not has_neighbors(best, points, settings) {
+  // A point that's missing a neighbor, or has a higher one, may only be on the way up to the peak.
+  // The level above sees further, so it's asked where the peak is.
+  while not is_peak(best, points, settings) {
     decreases Int.max_value() - best.resolution
     invariant highest(points, settings) is some(top)
       and identical(settled(top, points, settings), settled(best, points, settings))
@@ -70,13 +70,20 @@ fn winner(points: [Point], settings: Settings) -> Point? {
   best
 }
 
-fn has_neighbors(center: Point, points: [Point], settings: Settings) -> Bool {
-  claim result == is_surrounded(center, points, settings)
+// Whether the curve can be seen to rise no higher on either side of a point.
+fn is_peak(center: Point, points: [Point], settings: Settings) -> Bool {
+  claim result
+    == (is_surrounded(center, points, settings) and is_local_best(center, points, settings))
 
-  level = points.filter(point => point.resolution == center.resolution)
-  [center.delay - center.resolution, center.delay + center.resolution].all(delay => {
-    level.any(point => point.delay == delay and is_trusted(point, settings))
-  })
+  height = center.correlation else return false
+  neighbors = points.filter(point => is_beside(point, center) and is_trusted(point, settings))
+  neighbors.any(point => point.delay < center.delay)
+    and neighbors.any(point => point.delay > center.delay)
+    and not neighbors.any(point => point.correlation is some(beside) and beside > height)
+}
+
+fn is_beside(point: Point, center: Point) -> Bool {
+  point.resolution == center.resolution and (point.delay - center.delay).abs() == center.resolution
 }
 
 // Whether a point is on the next level up from another, and within a step of it.
@@ -156,11 +163,14 @@ spec fn outranks(a: Point, b: Point) -> Bool {
   a.delay > 0 and b.delay < 0
 }
 
-// The point itself if it has both neighbors, or else the one that takes its place.
+// The point itself if it's a peak, or else the one that takes its place.
 spec fn settled(start: Point, points: [Point], settings: Settings) -> Point? {
   decreases Int.max_value() - start.resolution
 
-  if is_surrounded(start, points, settings) { return start }
+  if is_surrounded(start, points, settings) and is_local_best(start, points, settings) {
+    return start
+  }
+
   step = 2 * start.resolution
   nearby = points.filter(point => {
     point.resolution == step and start.delay - step <= point.delay <= start.delay + step

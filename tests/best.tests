@@ -157,16 +157,17 @@ test "by a direct calculation, a named delay qualifies and no other beats it" (s
 
   answer = correlator.best_delay()
   expect (answer is :found(_) | :out_of_reach) == not qualified.is_empty()
-  (delay, resolution, _) = qualified.max_by(entry => entry.2) else return
+  (delay, resolution, height) = qualified.max_by(entry => entry.2) else return
   if answer is :found(point) {
     expect qualified.any(entry => (entry.0, entry.1) == (point.delay, point.resolution))
   }
 
-  has_neighbors = delay.abs() < 4 * resolution and [-resolution, resolution].all(step => {
-    direct.expected(samples, delay + step, resolution).pairs >= 6
+  is_peak = delay.abs() < 4 * resolution and [-resolution, resolution].all(step => {
+    neighbor = direct.expected(samples, delay + step, resolution)
+    neighbor.pairs >= 6 and neighbor.correlation is some(beside) and beside <= height
   })
 
-  if has_neighbors {
+  if is_peak {
     expect answer is :found(top) and (top.delay, top.resolution) == (delay, resolution)
   } else if answer is :found(wider) {
     expect wider.resolution > resolution and (wider.delay - delay).abs() < 2 * wider.resolution
