@@ -1,6 +1,7 @@
 // Gaps may cost an answer, but they mustn't make one up.
 
 import lags { BestDelay, Correlator, Settings }
+import random
 import ./signals { noise }
 
 fn best_with_gaps(
@@ -32,4 +33,38 @@ test "the few samples that survive an outage don't hide or move a perfect echo" 
   expect best_with_gaps(source[1280..], source, Settings { max_delay: 2000 }, survives_outage)
       is :found(point)
     and point.delay == 1280
+}
+
+// Which samples get through a link that's perfect, patchy, nearly dead or down, for spells of any
+// length.
+fn uneven_link(edit rng: random.Rng, size: Int) -> List<Bool> {
+  usual = [1.0, 1.0, 0.3, 0.02][rng.below(4)]
+  var is_present = List.filled_by(size, _ => rng.chance(usual))
+  for _ in 0..rng.between(1, 8) {
+    start = rng.below(size)
+    share = [1.0, 0.3, 0.01, 0.01, 0.0][rng.below(5)]
+    for at in start..min(start + rng.below(1 << rng.between(4, 11)), size) {
+      is_present[at] = rng.chance(share)
+    }
+  }
+
+  is_present
+}
+
+test "no pattern of gaps gives white noise a delay that it doesn't have" (seed: u32) {
+  set_time_limit(120s)
+
+  // By chance, 60 pairs reach this strength less than once in 10^10 tries.
+  settings = Settings { max_delay: 400, delays_per_level: 4, min_pairs: 60, min_strength: 0.75 }
+  var rng = random.new(seed)
+  is_present = uneven_link(edit rng, 8500)
+  delay = rng.below(400)
+  source = noise(rng.below(1 << 32), is_present.size + delay)
+  unrelated = noise(rng.below(1 << 32), is_present.size)
+
+  expect best_with_gaps(source, unrelated, settings, at => is_present[at]) is :too_weak
+    | :too_few_pairs
+  if best_with_gaps(source[delay..], source, settings, at => is_present[at]) is :found(point) {
+    expect (point.delay - delay).abs() < point.resolution
+  }
 }
