@@ -4,11 +4,12 @@
 - **What is a sample?** The spec speaks of whole-number sums, so a sample is a 32-bit whole number, or missing. A caller with fractions scales them first.
 - **Does a mirror image "agree"?** We say no. A negative correlation shows on the curve, but is never the best delay.
 - **Which strength has to clear the threshold?** At a coarse level, it's the correlation of the averages. That of single samples would hide a sharp echo at a long delay. Among the points that clear it, the highest correlation of single samples wins.
+- **What is "pair by pair" at a coarse level?** A pair of blocks weighs as much as the most pairs of samples that it can have at one delay. Counting every block alike would suit a sparse record with a short burst better, but lets the few samples that survive an outage decide the answer.
 - **When has a stream forgotten its past?** We take the usual measure: the first delay at which its correlation with itself falls to 1/e.
 
 ## Rules that must always hold
 1. At the finest level, my product sums and pair counts are exactly what a direct calculation gives.
-2. A missing sample costs me only the pairs that it's in. It's never read as a zero, and never shifts the samples after it.
+2. A missing sample costs me only the pairs that it's in. It's never read as a zero, never shifts the samples after it, and never makes the samples beside it count for more.
 3. I'm never told a best delay that has too few pairs, or doesn't clear my strength threshold.
 4. A constant stream is reported as having no defined correlation, and never gets a number.
 5. A correlation is always between -1 and 1, however large my samples are.

@@ -55,25 +55,26 @@ The finest level pairs single samples. Each level above it pairs averages of blo
 |-|-|
 | `delay` | The delay, in samples. |
 | `resolution` | The length of the blocks. The point blends the delays that are less than this far from its own. |
-| `pairs` | How many pairs of blocks were counted. A block counts once it's finished, if any of its samples is present. |
+| `pairs` | How many pairs of finished blocks the point rests on. If their weights are uneven, it's the number of equal ones that they're worth: (sum of weights)² / (sum of weights²), rounded. |
 | `correlation` | How well single samples agree, from -1 to 1. It's on one scale across the curve, so plot this. |
 | `strength` | How well the blocks' averages agree, from -1 to 1. A sharp echo at a long delay is faint in `correlation`, and shows here. |
 
-At the finest level, both numbers are Pearson's correlation of the pairs that are present. Both are none where either stream is constant over the pairs. A block with gaps has the average of the samples that it has, rounded to a multiple of 1 / `resolution`.
+At the finest level, both numbers are Pearson's correlation of the pairs that are present. Both are none where either stream is constant over the pairs. A block with gaps has the average of the samples that it has, rounded to a multiple of 1 / `resolution`. A pair of blocks weighs as much as the number of samples on its thinner side, so a nearly empty block counts for little.
 
 The best delay is the point with the highest `correlation`, of those that have `min_pairs` and `min_strength`. Every level offers its short delays too, so one that noise hides at the finest level is still found, at a coarser resolution. A point that may only be on the slope up to a peak is passed over (see NOTES.md).
 
 ## Limits
 - **Long delays need long streams.** With the defaults, a delay can be named once the streams are 10 to 20 times as long as it is.
 - **The thresholds aren't a test of significance.** Unrelated streams that drift slowly can agree by chance, unless they're many times longer than their forgetting times. A trend counts as memory too. If in doubt, pass each sample's difference from the one before.
+- **A burst outweighs a sparse record.** At the delays that fit inside it, a stretch with every sample counts almost as if it were the whole record. If it's short, those delays have too few pairs, or agree by chance. Thin it to the usual rate.
 - **`add` fails with `Full` before a sum could overflow.** That's after 2^46 samples for a `max_delay` of an hour of milliseconds, and never before 2^33.
 
-With that `max_delay`, an hour of paired samples took 0.6 s, in under 1 MB (bench/hour.stet).
+With that `max_delay`, an hour of paired samples took 1.3 s, in under 1 MB (bench/hour.stet).
 
 ## What's proved
 These hold for any samples, gaps and settings, in every call that returns.
 - **Exact sums.** At the finest level, the product sums and pair counts equal a direct calculation over all the samples so far (direct.stet), with the missing ones left out pair by pair. That holds for one stream or two, at every delay that the level has.
-- **Points.** At every level, a point's `pairs`, and the whole-number covariance and variances behind its `correlation` and `strength`, equal a direct calculation over the blocks' averages (measured.stet). At the finest level, `pairs` is the count that `exact_sums` gives. A point has no correlation exactly when a variance is 0. A curve's points are in order of delay.
+- **Points.** At every level, a point's `pairs`, and the whole-number covariance and variances behind its `correlation` and `strength`, equal a direct calculation over the blocks' averages and weights (measured.stet). At the finest level, `pairs` is the count that `exact_sums` gives. A point has no correlation exactly when a variance is 0. A curve's points are in order of delay.
 - **Constant streams.** If a stream's samples are all equal, no point has a correlation or a strength, and no best delay or forgetting time is given.
 - **The range.** Before it's rounded to a float, each correlation and strength is between -1 and 1.
 - **The best delay** is one of those points, with at least `min_pairs` pairs and `min_strength` strength. Both of its neighbors have `min_pairs` pairs, and neither has a higher correlation. It's chosen from every delay of every level, by exactly the rules above and in NOTES.md, including ties, neighbors and each reason for naming none. If it takes the place of a higher point, it's less than twice its own resolution away from that one.
@@ -89,5 +90,6 @@ The rest is only tested:
 - Each point's `correlation` and `strength` as floats, against a separate plain calculation. That includes that a variance is 0 only where a stream is constant.
 - Which delays `curve` returns, and that each comes from the finest level that reaches it.
 - That rounding never puts a forgetting `time` outside its crossing.
+- That gaps don't give white noise a delay that it doesn't have.
 - That known echoes are found, from a millisecond to an hour, and that known memories are measured.
 - The default settings, and exactly where `Full` begins.

@@ -2,11 +2,12 @@
 
 import ./direct { present_count, without_last }
 
-// A block's mean times its width, and its variance times the square of its width.
-pub spec data Average { value: Int, spread: Int }
+// How many samples a block has, their mean times its width, and their variance times the square of
+// its width.
+pub spec data Average { count: Int = 0, value: Int = 0, spread: Int = 0 }
 
-// The average of each finished block of `width` samples, or none if they're all missing.
-pub spec fn averages(samples: [i32?], width: Int) -> [Average?] {
+// The average of each finished block of `width` samples.
+pub spec fn averages(samples: [i32?], width: Int) -> [Average] {
   opaque
 
   claim if width >= 1 { result.size == samples.size / width }
@@ -20,13 +21,14 @@ pub spec fn block_at(samples: [i32?], width: Int, at: Int) -> [i32?] {
   if 0 <= start <= start + width <= samples.size { samples[start..start + width] } else { [] }
 }
 
-pub spec fn average(block: [i32?]) -> Average? {
+pub spec fn average(block: [i32?]) -> Average {
   opaque
 
   count = present_count(block)
-  if count == 0 { return none }
+  if count == 0 { return Average {} }
   spread = sum_of_squares(block) * count - sum_of(block) * sum_of(block)
   Average {
+    count,
     value: rounded(sum_of(block) * block.size, count),
     spread: rounded(spread * (block.size * block.size), count * count),
   }
@@ -47,8 +49,8 @@ pub spec fn rounded(numerator: Int, denominator: Int) -> Int {
   if twice_left < denominator { below } else { below + 1 }
 }
 
-pub spec fn of_sample(sample: i32?) -> Average? {
-  if sample is some(value) { Average { value, spread: 0 } } else { none }
+pub spec fn of_sample(sample: i32?) -> Average {
+  if sample is some(value) { Average { count: 1, value } } else { Average {} }
 }
 
 // A block of one sample is that sample.

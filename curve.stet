@@ -7,8 +7,8 @@ import big { Integer }
 import ./averages { averages }
 import ./direction { Direction }
 import ./measured {
-  average_variance, describes, is_bounded, is_measured, is_mirror, is_ratio, sample_variance,
-  shared_variance,
+  average_variance, describes, effective_pairs, is_bounded, is_measured, is_mirror, is_ratio,
+  sample_variance, shared_variance,
 }
 import ./moments { Moments }
 import ./proofs/bounded { pairs_are_bounded }
@@ -25,7 +25,8 @@ pub data Point {
   // How many samples were averaged into each side of a pair. The point blends the delays that are
   // less than this far from its own.
   resolution: Resolution,
-  // The number of pairs in which both sides were present.
+  // The number of pairs in which both sides were present. Where gaps give them uneven weights, it's
+  // the number of equal ones that they're worth.
   pairs: Int,
   // How well single samples agree, from -1 to 1. It's on the same scale at every resolution, and is
   // none if either stream is constant over the pairs.
@@ -116,7 +117,7 @@ fn point_at(lag: Int, resolution: Resolution, sums: PairSums) -> Point {
   claim describes(result, sums.exact())
 
   PairSums { products, earlier, later } = sums
-  shared = covariance(later.count, products, earlier.sum, later.sum)
+  shared = covariance(later.weight, products, earlier.sum, later.sum)
   prove shared.value() == shared_variance(sums.exact())
   correlation = normalized(shared, variance_of_samples(earlier), variance_of_samples(later))
 
@@ -125,24 +126,35 @@ fn point_at(lag: Int, resolution: Resolution, sums: PairSums) -> Point {
     normalized(shared, variance_of_averages(earlier), variance_of_averages(later)) else 0.0
   })
 
-  Point { delay: lag * resolution, resolution, pairs: later.count, correlation, strength }
+  Point { delay: lag * resolution, resolution, pairs: pairs_worth(later), correlation, strength }
+}
+
+// A few heavy pairs outweigh many light ones, and mustn't pass for that many.
+fn pairs_worth(moments: Moments) -> Int {
+  claim result == effective_pairs(moments.exact())
+
+  if moments.weight_squares <= 0 { return 0 }
+  pairs = i128(moments.weight).mul_div(moments.weight, moments.weight_squares, :half_even)
+    else panic("it's at most the number of pairs")
+  Int(pairs)
 }
 
 fn variance_of_averages(moments: Moments) -> Integer {
   claim result.value() == average_variance(moments.exact())
 
-  covariance(moments.count, moments.squares, moments.sum, moments.sum)
+  covariance(moments.weight, moments.squares.integer(), moments.sum, moments.sum)
 }
 
 fn variance_of_samples(moments: Moments) -> Integer {
   claim result.value() == sample_variance(moments.exact())
 
-  covariance(moments.count, moments.squares + moments.spread, moments.sum, moments.sum)
+  squares = moments.squares.integer().add(moments.spread.integer())
+  covariance(moments.weight, squares, moments.sum, moments.sum)
 }
 
-// The covariance, multiplied by the square of the count so that it's a whole number.
-fn covariance(count: Int, products: i128, x_sum: i128, y_sum: i128) -> Integer {
-  uncentered = Integer.from_i128(products).mul_int(count)
+// The covariance, multiplied by the square of the weight so that it's a whole number.
+fn covariance(weight: Int, products: Integer, x_sum: i128, y_sum: i128) -> Integer {
+  uncentered = products.mul_int(weight)
   uncentered.sub(Integer.from_i128(x_sum).mul(Integer.from_i128(y_sum)))
 }
 

@@ -51,7 +51,8 @@ pub spec fn Direction.has_seen(self, earlier: [i32?], later: [i32?]) -> Bool {
 pub spec fn is_level(tally: Tally, level: Int, earlier: [i32?], later: [i32?]) -> Bool {
   opaque
 
-  level >= 0 and tally.has_seen(averages(earlier, 1 << level), averages(later, 1 << level))
+  level >= 0
+    and tally.has_seen(averages(earlier, 1 << level), averages(later, 1 << level), 1 << level)
 }
 
 proof fn level_keeps_up(before: Tally, after: Tally, level: Int, earlier: Stream, later: Stream) {

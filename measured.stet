@@ -1,7 +1,7 @@
 // What a point has to say about the samples, by the direct calculation. It's only there for claims.
 
 import big { Integer }
-import ./averages { averages }
+import ./averages { averages, rounded }
 import ./curve { Point }
 import ./direct { pairs_at }
 import ./totals { PairTotals, Totals, finest_totals, pair_totals }
@@ -26,7 +26,7 @@ pub spec fn describes(point: Point, paired: PairTotals) -> Bool {
 
   x = paired.earlier
   y = paired.later
-  if point.pairs != y.count { return false }
+  if point.pairs != effective_pairs(y) { return false }
   if sample_variance(x) == 0 or sample_variance(y) == 0 {
     return point.correlation is none and point.strength is none
   }
@@ -39,14 +39,17 @@ pub spec fn describes(point: Point, paired: PairTotals) -> Bool {
     and if variances == 0 { strength == 0.0 } else { is_ratio(strength, shared, variances) }
 }
 
-// These three are multiplied by the square of the count, which cancels in a correlation.
+// Kish's formula, for how many pairs of equal weight these are worth.
+pub spec fn effective_pairs(of: Totals) -> Int { rounded(of.weight * of.weight, of.weight_squares) }
+
+// These three are multiplied by the square of the weight, which cancels in a correlation.
 pub spec fn shared_variance(paired: PairTotals) -> Int {
-  paired.later.count * paired.products - paired.earlier.sum * paired.later.sum
+  paired.later.weight * paired.products - paired.earlier.sum * paired.later.sum
 }
 
-pub spec fn average_variance(of: Totals) -> Int { of.count * of.squares - of.sum * of.sum }
+pub spec fn average_variance(of: Totals) -> Int { of.weight * of.squares - of.sum * of.sum }
 
-pub spec fn sample_variance(of: Totals) -> Int { average_variance(of) + of.count * of.spread }
+pub spec fn sample_variance(of: Totals) -> Int { average_variance(of) + of.weight * of.spread }
 
 // Whether the exact correlation and strength are between -1 and 1.
 pub spec fn is_bounded(paired: PairTotals) -> Bool {

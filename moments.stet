@@ -1,12 +1,14 @@
 // The whole-number sums that a mean and a variance are worked out from.
 
 import ./averages { Average }
-import ./totals { Totals }
+import ./totals { Totals, lost }
+import ./wide { Wide }
 
 // One place in a delay line, which stands for a sample or for a block of them. A missing reading is
 // all zeros, so that it adds nothing to any sum.
 pub data Reading {
-  is_present: Bool = false,
+  // How many of the block's samples were present.
+  count: Int = 0,
   // The mean of the block's samples, times its width.
   value: Int = 0,
   // The variance that averaging hid, times the square of the block's width.
@@ -14,42 +16,55 @@ pub data Reading {
 }
 
 pub fn Reading.of_sample(sample: i32?) -> Reading {
-  if sample is some(value) { Reading { is_present: true, value } } else { Reading {} }
+  if sample is some(value) { Reading { count: 1, value } } else { Reading {} }
 }
 
-// Sums over the readings that were present.
-pub data Moments { count: Int = 0, sum: i128 = 0, squares: i128 = 0, spread: i128 = 0 }
+// Sums over the readings that were present, each multiplied by its weight.
+pub data Moments {
+  weight: Int = 0,
+  weight_squares: i128 = 0,
+  sum: i128 = 0,
+  squares: Wide = Wide {},
+  spread: Wide = Wide {},
+}
 
-pub fn Moments.add(edit self, reading: Reading) {
-  @count += Int(reading.is_present)
-  @sum += reading.value
-  @squares += i128(reading.value) * reading.value
-  @spread += reading.spread
+// Adds a reading at the weight of a full block.
+pub fn Moments.add(edit self, reading: Reading, width: Int) { @add_lost(reading, width, weight: 0) }
+
+// Adds what a reading loses by having this weight, and not that of a full block.
+pub fn Moments.add_lost(edit self, reading: Reading, width: Int, weight: Int) {
+  require width >= 1
+  claim @exact() == (old self).exact().plus(lost(reading.exact(), width, weight))
+
+  if reading.count == 0 { return }
+  missing = width - weight
+  @weight += missing
+  @weight_squares += width * width - weight * weight
+  @sum += i128(reading.value) * missing
+  @squares.add(i128(reading.value) * reading.value, missing)
+  @spread.add(reading.spread, missing)
 }
 
 pub fn Moments.without(self, part: Moments) -> Moments {
   Moments {
-    count: @count - part.count,
+    weight: @weight - part.weight,
+    weight_squares: @weight_squares - part.weight_squares,
     sum: @sum - part.sum,
-    squares: @squares - part.squares,
-    spread: @spread - part.spread,
+    squares: @squares.without(part.squares),
+    spread: @spread.without(part.spread),
   }
 }
 
-pub spec fn Reading.stands_for(self, expected: Average?) -> Bool {
-  average = expected else return self == Reading {}
-  @is_present and @value == average.value and @spread == average.spread
+pub spec fn Reading.exact(self) -> Average {
+  Average { count: @count, value: @value, spread: @spread }
 }
 
 pub spec fn Moments.exact(self) -> Totals {
-  Totals { count: @count, sum: @sum, squares: @squares, spread: @spread }
-}
-
-pub spec fn Reading.added_to(self, before: Totals) -> Totals {
   Totals {
-    count: before.count + Int(@is_present),
-    sum: before.sum + @value,
-    squares: before.squares + @value * @value,
-    spread: before.spread + @spread,
+    weight: @weight,
+    weight_squares: @weight_squares,
+    sum: @sum,
+    squares: @squares.exact(),
+    spread: @spread.exact(),
   }
 }

@@ -20,7 +20,9 @@ pub type Stream {
   pub readonly history: ProofOnly<List<i32?>> = proof_only([]),
 } where 1 <= lines.size <= 32 and halves.size == lines.size
   claim @size == @history.size and @capacity >= 1 << 33
-  claim every level, line in @lines { line.has_seen(averages(@history, 1 << level)) }
+  claim every level, line in @lines {
+    line.width == 1 << level and line.has_seen(averages(@history, 1 << level))
+  }
   claim every level, half in @halves { half.is_kept(@history, level, @lines.size) }
 
 pub fn Stream.new(line_sizes: [Size]) -> Stream {
@@ -31,7 +33,7 @@ pub fn Stream.new(line_sizes: [Size]) -> Stream {
   // of 2^(64 - n) samples stay within 2^126.
   top_level = line_sizes.size - 1
   Stream {
-    lines: line_sizes.map(size => Line.new(size)),
+    lines: List.filled_by(line_sizes.size, level => Line.new(line_sizes[level], 1 << level)),
     halves: List.filled(line_sizes.size, Block {}),
     size: 0,
     capacity: 1 << min(64 - top_level, 62),
@@ -61,7 +63,10 @@ pub fn Stream.push(edit self, sample: i32?) -> Size {
   proof first_block(@history, block)
   for level in 1..levels {
     invariant block.covers(last_block(@history, 1 << (level - 1)))
-    invariant every at in 0..level { @lines[at].has_seen(averages(@history, 1 << at)) }
+    invariant every at in 0..level {
+      @lines[at].width == 1 << at and @lines[at].has_seen(averages(@history, 1 << at))
+    }
+
     invariant every at in level..@lines.size { identical(@lines[at], (old @lines)[at]) }
 
     proof next_block(@history, level, @lines.size, @halves[level - 1], block)
@@ -104,10 +109,10 @@ fn Block.reading(self, width: Int) -> Reading {
 
   if @count == 0 { return Reading {} }
   spread = @squares * @count - i128(@sum) * @sum
-  if @count == width { return Reading { is_present: true, value: @sum, spread } }
+  if @count == width { return Reading { count: @count, value: @sum, spread } }
 
   value = @sum.mul_div(width, @count, :half_even) else panic("a scaled mean fits in 63 bits")
-  Reading { is_present: true, value, spread: rescaled(spread, width * width, @count * @count) }
+  Reading { count: @count, value, spread: rescaled(spread, width * width, @count * @count) }
 }
 
 fn rescaled(spread: i128, numerator: i128, denominator: i128) -> i128 {

@@ -1,5 +1,7 @@
 // No test could add enough samples to reach these limits.
 
+import ./moments { Moments }
+
 pub fn skip_to(edit stream: Stream, size: Int) { stream.size = size }
 
 test "the widest block of the most extreme samples can be averaged" {
@@ -8,14 +10,13 @@ test "the widest block of the most extreme samples can be averaged" {
   high = 0x7fff_ffff
   count = each(width, width - 2, 2)
   lowest = Block { count, sum: count * low, squares: i128(low) * low * count }
-  expect lowest.reading(width) == Reading { is_present: true, value: low * width }
+  expect lowest.reading(width) == Reading { count, value: low * width }
 
   half = count / 2
   mixed = Block { count, sum: half * (low + high), squares: (i128(low) * low + high * high) * half }
 
   deviation = i128(high - low) * (width / 2)
-  expect mixed.reading(width)
-    == Reading { is_present: true, value: -width / 2, spread: deviation * deviation }
+  expect mixed.reading(width) == Reading { count, value: -width / 2, spread: deviation * deviation }
 }
 
 test "a stream that's full of the largest readings has sums that fit" {
@@ -23,4 +24,12 @@ test "a stream that's full of the largest readings has sums that fit" {
   stream = Stream.new(List.filled(top_level + 1, 5))
   largest = i128(0x8000_0000) << top_level
   expect (largest * largest).checked_mul(stream.capacity >> top_level) is not none
+
+  // So do the sums that are weighted. A low part is less than 2^62.
+  var one = Moments {}
+  width = 1 << top_level
+  one.add(Reading { count: width, value: Int(-largest), spread: largest * largest - 1 }, width)
+  for part in [one.weight_squares, one.sum, one.squares.high, one.spread.high, one.spread.low] {
+    expect part.checked_mul(stream.capacity >> top_level) is not none
+  }
 }

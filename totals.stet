@@ -3,33 +3,57 @@
 import ./averages { Average, averages, finest }
 import ./direct { one_more, pair_count, product_sum, without_last }
 
-pub spec data Totals { count: Int = 0, sum: Int = 0, squares: Int = 0, spread: Int = 0 }
+pub spec data Totals {
+  weight: Int = 0,
+  weight_squares: Int = 0,
+  sum: Int = 0,
+  squares: Int = 0,
+  spread: Int = 0,
+}
 
-pub spec fn Totals.plus(self, next: Average?) -> Totals {
-  added = next else return self
+// What one item adds to the totals.
+pub spec fn weighted(item: Average, weight: Int) -> Totals {
+  if item.count == 0 { return Totals {} }
   Totals {
-    count: @count + 1,
-    sum: @sum + added.value,
-    squares: @squares + added.value * added.value,
-    spread: @spread + added.spread,
+    weight,
+    weight_squares: weight * weight,
+    sum: item.value * weight,
+    squares: item.value * item.value * weight,
+    spread: item.spread * weight,
+  }
+}
+
+// How much less that is than at the weight of a full block.
+pub spec fn lost(item: Average, width: Int, weight: Int) -> Totals {
+  weighted(item, width).minus(weighted(item, weight))
+}
+
+pub spec fn Totals.plus(self, part: Totals) -> Totals {
+  Totals {
+    weight: @weight + part.weight,
+    weight_squares: @weight_squares + part.weight_squares,
+    sum: @sum + part.sum,
+    squares: @squares + part.squares,
+    spread: @spread + part.spread,
   }
 }
 
 pub spec fn Totals.minus(self, part: Totals) -> Totals {
   Totals {
-    count: @count - part.count,
+    weight: @weight - part.weight,
+    weight_squares: @weight_squares - part.weight_squares,
     sum: @sum - part.sum,
     squares: @squares - part.squares,
     spread: @spread - part.spread,
   }
 }
 
-// The totals of all but the last `lag` items, which have no partners yet.
-pub spec fn totals(items: [Average?], lag: Int) -> Totals {
+// The totals, at full weight, of all but the last `lag` items, which have no partners yet.
+pub spec fn totals(items: [Average], width: Int, lag: Int) -> Totals {
   decreases items.size
 
   if items.size == 0 { return Totals {} }
-  totals(without_last(items), lag).plus(from_end(items, lag))
+  totals(without_last(items), width, lag).plus(weighted(from_end(items, lag), width))
 }
 
 pub spec data PairTotals {
@@ -38,29 +62,41 @@ pub spec data PairTotals {
   later: Totals = Totals {},
 }
 
-// The totals over each later item and its partner from `lag` before, if both are present.
-pub spec fn pair_totals(earlier: [Average?], later: [Average?], lag: Int) -> PairTotals {
+// The totals over each later item and its partner from `lag` before. A pair weighs as much as the
+// number of samples on its thinner side.
+pub spec fn pair_totals(earlier: [Average], later: [Average], lag: Int) -> PairTotals {
   decreases later.size
 
   if later.size == 0 { return PairTotals {} }
   before = pair_totals(without_last(earlier), without_last(later), lag)
-  x = from_end(earlier, lag) else return before
-  y = from_end(later, 0) else return before
+  x = from_end(earlier, lag)
+  y = from_end(later, 0)
+  weight = min(x.count, y.count)
   PairTotals {
-    products: before.products + x.value * y.value,
-    earlier: before.earlier.plus(x),
-    later: before.later.plus(y),
+    products: before.products + x.value * y.value * weight,
+    earlier: before.earlier.plus(weighted(x, weight)),
+    later: before.later.plus(weighted(y, weight)),
   }
 }
 
-// The item `lag` before the last, or none if it's missing or the list doesn't go back that far.
-pub spec fn from_end(items: [Average?], lag: Int) -> Average? {
-  if 0 <= lag < items.size { items[items.size - 1 - lag] } else { none }
+// The sum of the same pairs' products, without their weights.
+pub spec fn plain_products(earlier: [Average], later: [Average], lag: Int) -> Int {
+  decreases later.size
+
+  if later.size == 0 { return 0 }
+  plain_products(without_last(earlier), without_last(later), lag)
+    + from_end(earlier, lag).value * from_end(later, 0).value
 }
 
-pub proof fn one_lag_more(items: [Average?], lag: Int) {
+// The item `lag` before the last, or an empty one if the list doesn't go back that far.
+pub spec fn from_end(items: [Average], lag: Int) -> Average {
+  if 0 <= lag < items.size { items[items.size - 1 - lag] } else { Average {} }
+}
+
+pub proof fn one_lag_more(items: [Average], width: Int, lag: Int) {
   require lag >= 0
-  claim totals(items, lag) == totals(items, lag + 1).plus(from_end(items, lag))
+  claim totals(items, width, lag)
+    == totals(items, width, lag + 1).plus(weighted(from_end(items, lag), width))
 }
 
 // At the finest level, these totals are those of the samples themselves.
@@ -69,8 +105,9 @@ pub proof fn finest_totals(earlier: [i32?], later: [i32?], lag: Int) {
   decreases later.size
 
   spec found = pair_totals(averages(earlier, 1), averages(later, 1), lag)
-  claim found.later.count == pair_count(earlier, later, lag)
-  claim found.products == product_sum(earlier, later, lag)
+  claim found.later.weight == found.later.weight_squares == pair_count(earlier, later, lag)
+  claim plain_products(averages(earlier, 1), averages(later, 1), lag)
+    == product_sum(earlier, later, lag)
 
   finest(earlier)
   finest(later)

@@ -9,10 +9,10 @@ pub proof fn pairs_are_bounded(earlier: [i32?], later: [i32?], width: Int, lag: 
   spec paired = pair_totals(averages(earlier, width), averages(later, width), lag)
   claim is_bounded(paired)
 
-  // Neither stream's blocks hide a negative variance.
-  no_negative_spread(earlier, width)
-  no_negative_spread(later, width)
-  counts_and_spreads(averages(earlier, width), averages(later, width), lag)
+  // No block has a negative count, or hides a negative variance.
+  real_averages(earlier, width)
+  real_averages(later, width)
+  weights_and_spreads(averages(earlier, width), averages(later, width), lag)
   cauchy_schwarz(averages(earlier, width), averages(later, width), lag)
 
   // The variance of single samples is that of their averages, and what averaging hid.
@@ -26,7 +26,9 @@ proof fn larger_product(a: Int, b: Int, larger_a: Int, larger_b: Int) {
   claim a * b <= larger_a * larger_b
 }
 
-proof fn cauchy_schwarz(earlier: [Average?], later: [Average?], lag: Int) {
+proof fn cauchy_schwarz(earlier: [Average], later: [Average], lag: Int) {
+  require are_real(earlier), are_real(later)
+
   spec paired = pair_totals(earlier, later, lag)
   spec x = average_variance(paired.earlier)
   spec y = average_variance(paired.later)
@@ -58,7 +60,9 @@ proof fn discriminant(x: Int, y: Int, shared: Int) {
 }
 
 // The variance of a * x + b * y is never negative.
-proof fn mixed_variance(earlier: [Average?], later: [Average?], lag: Int, a: Int, b: Int) {
+proof fn mixed_variance(earlier: [Average], later: [Average], lag: Int, a: Int, b: Int) {
+  require are_real(earlier), are_real(later)
+
   spec paired = pair_totals(earlier, later, lag)
   spec mixed = form(
     average_variance(paired.earlier),
@@ -69,70 +73,80 @@ proof fn mixed_variance(earlier: [Average?], later: [Average?], lag: Int, a: Int
   )
   claim mixed >= 0
 
-  spec count = paired.later.count
+  spec weight = paired.later.weight
   spec offset = -(a * paired.earlier.sum + b * paired.later.sum)
-  squares_add_up(earlier, later, lag, a * count, b * count, offset)
-  prove squares_of(paired, a * count, b * count, offset) == count * mixed
+  squares_add_up(earlier, later, lag, a * weight, b * weight, offset)
+  prove squares_of(paired, a * weight, b * weight, offset) == weight * mixed
 }
 
-// The sum of (a * x + b * y + c)^2 over the pairs, multiplied out.
+// The weighted sum of (a * x + b * y + c)^2 over the pairs, multiplied out.
 spec fn squares_of(paired: PairTotals, a: Int, b: Int, c: Int) -> Int {
   form(paired.earlier.squares, paired.later.squares, paired.products, a, b)
     + 2 * c * (a * paired.earlier.sum + b * paired.later.sum)
-    + c * c * paired.later.count
+    + c * c * paired.later.weight
 }
 
-proof fn squares_add_up(earlier: [Average?], later: [Average?], lag: Int, a: Int, b: Int, c: Int) {
+proof fn squares_add_up(earlier: [Average], later: [Average], lag: Int, a: Int, b: Int, c: Int) {
+  require are_real(earlier), are_real(later)
   decreases later.size
 
   spec paired = pair_totals(earlier, later, lag)
-  claim paired.earlier.count == paired.later.count >= 0
-  claim if paired.later.count == 0 { paired == PairTotals {} }
+  claim paired.earlier.weight == paired.later.weight >= 0
+  claim if paired.later.weight == 0 { paired == PairTotals {} }
   claim squares_of(paired, a, b, c) >= 0
 
   if later.size >= 1 {
     squares_add_up(without_last(earlier), without_last(later), lag, a, b, c)
-    if from_end(earlier, lag) is some(x) and from_end(later, 0) is some(y) {
-      spec term = a * x.value + b * y.value + c
-      spec before = pair_totals(without_last(earlier), without_last(later), lag)
-      prove squares_of(paired, a, b, c) == squares_of(before, a, b, c) + term * term
-    }
+    spec x = from_end(earlier, lag)
+    spec y = from_end(later, 0)
+    spec term = a * x.value + b * y.value + c
+    spec before = pair_totals(without_last(earlier), without_last(later), lag)
+    weighted_square(term, min(x.count, y.count))
+    prove squares_of(paired, a, b, c)
+      == squares_of(before, a, b, c) + term * term * min(x.count, y.count)
   }
 }
 
-spec fn have_spreads(items: [Average?]) -> Bool {
-  every item in items {
-    if item is some(present) { present.spread >= 0 }
-  }
+proof fn weighted_square(term: Int, weight: Int) {
+  require weight >= 0
+  claim term * term * weight >= 0
 }
 
-proof fn counts_and_spreads(earlier: [Average?], later: [Average?], lag: Int) {
-  require have_spreads(earlier), have_spreads(later)
+spec fn is_real(item: Average) -> Bool {
+  item == Average {} or (item.count >= 1 and item.spread >= 0)
+}
+
+spec fn are_real(items: [Average]) -> Bool {
+  every item in items { is_real(item) }
+}
+
+proof fn weights_and_spreads(earlier: [Average], later: [Average], lag: Int) {
+  require are_real(earlier), are_real(later)
   decreases later.size
 
   spec paired = pair_totals(earlier, later, lag)
-  claim paired.earlier.count >= 0 and paired.later.count >= 0
+  claim paired.earlier.weight >= 0 and paired.later.weight >= 0
   claim paired.earlier.spread >= 0 and paired.later.spread >= 0
 
   if later.size >= 1 {
-    counts_and_spreads(without_last(earlier), without_last(later), lag)
+    weights_and_spreads(without_last(earlier), without_last(later), lag)
   }
 }
 
-proof fn no_negative_spread(samples: [i32?], width: Int) {
-  claim have_spreads(averages(samples, width))
+proof fn real_averages(samples: [i32?], width: Int) {
+  claim are_real(averages(samples, width))
 
   if width >= 1 {
     prove every at in 0..samples.size / width {
-      if average(block_at(samples, width, at)) is some(found) { found.spread >= 0 }
+      is_real(average(block_at(samples, width, at)))
     } by {
-      block_spread(block_at(samples, width, at))
+      real_average(block_at(samples, width, at))
     }
   }
 }
 
-proof fn block_spread(block: [i32?]) {
-  claim if average(block) is some(found) { found.spread >= 0 }
+proof fn real_average(block: [i32?]) {
+  claim is_real(average(block))
 
   spec count = present_count(block)
   spec sum = sum_of(block)

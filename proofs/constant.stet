@@ -38,14 +38,16 @@ spec fn are_all(samples: [i32?], value: Int) -> Bool {
   }
 }
 
-spec fn are_flat(items: [Average?], value: Int) -> Bool {
-  every item in items {
-    if item is some(present) { present.value == value and present.spread == 0 }
-  }
+spec fn is_flat_average(item: Average, value: Int) -> Bool {
+  item.count == 0 or (item.value == value and item.spread == 0)
+}
+
+spec fn are_flat(items: [Average], value: Int) -> Bool {
+  every item in items { is_flat_average(item, value) }
 }
 
 spec fn is_flat(of: Totals, value: Int) -> Bool {
-  of.sum == of.count * value and of.squares == of.count * value * value and of.spread == 0
+  of.sum == of.weight * value and of.squares == of.weight * value * value and of.spread == 0
 }
 
 proof fn flat_sums(block: [i32?], value: Int) {
@@ -61,7 +63,7 @@ proof fn exact_rounding(whole: Int, denominator: Int) {
 
 proof fn flat_average(block: [i32?], value: Int) {
   require are_all(block, value)
-  claim if average(block) is some(found) { found.value == value * block.size and found.spread == 0 }
+  claim is_flat_average(average(block), value * block.size)
 
   flat_sums(block, value)
   spec count = present_count(block)
@@ -76,15 +78,13 @@ proof fn flat_averages(samples: [i32?], width: Int, value: Int) {
   claim are_flat(averages(samples, width), value * width)
 
   prove every at in 0..samples.size / width {
-    if average(block_at(samples, width, at)) is some(found) {
-      found.value == value * width and found.spread == 0
-    }
+    is_flat_average(average(block_at(samples, width, at)), value * width)
   } by {
     flat_average(block_at(samples, width, at), value)
   }
 }
 
-proof fn flat_totals(earlier: [Average?], later: [Average?], lag: Int, value: Int) {
+proof fn flat_totals(earlier: [Average], later: [Average], lag: Int, value: Int) {
   decreases later.size
 
   spec paired = pair_totals(earlier, later, lag)

@@ -18,7 +18,7 @@ spec fn Block.is_kept(self, samples: [i32?], level: Int, levels: Int) -> Bool {
 
 spec fn Block.is_averaged_by(self, reading: Reading, width: Int) -> Bool {
   if @count <= 0 { return reading == Reading {} }
-  reading.is_present
+  reading.count == @count
     and reading.value == rounded(@sum * width, @count)
     and reading.spread
       == rounded((@squares * @count - @sum * @sum) * (width * width), @count * @count)
@@ -32,7 +32,7 @@ proof fn low_zeros(size: Int, level: Int) {
 proof fn first_block(samples: [i32?], block: Block) {
   require samples.size >= 1, block == Block.of_sample(samples[samples.size - 1])
   claim block.covers(last_block(samples, 1))
-  claim Reading.of_sample(samples[samples.size - 1]).stands_for(average(last_block(samples, 1)))
+  claim Reading.of_sample(samples[samples.size - 1]).exact() == average(last_block(samples, 1))
 }
 
 proof fn next_block(samples: [i32?], level: Int, levels: Int, half: Block, block: Block) {
@@ -54,8 +54,8 @@ proof fn next_block(samples: [i32?], level: Int, levels: Int, half: Block, block
 proof fn line_follows(before: Line, after: Line, reading: Reading, samples: [i32?], level: Int) {
   require samples.size >= 1, 0 <= level < 32, finishes_block(samples.size, level)
   require before.has_seen(averages(without_last(samples), 1 << level))
-  require reading.stands_for(average(last_block(samples, 1 << level))),
-    after.follows(before, reading)
+  require reading.exact() == average(last_block(samples, 1 << level))
+  require after.follows(before, reading)
   claim after.has_seen(averages(samples, 1 << level))
 
   one_sample_more(samples, 1 << level)

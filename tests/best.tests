@@ -1,4 +1,4 @@
-import lags { BestDelay, Correlator, Settings }
+import lags { BestDelay, Correlator, MinStrength, Settings }
 import random
 import ./direct { Samples }
 import ./signals { drifting, noise }
@@ -136,7 +136,8 @@ test "a constant stream is reported as constant, and an empty one as too short" 
 }
 
 test "by a direct calculation, a named delay qualifies and no other beats it" (seed: u32) {
-  settings = Settings { max_delay: 10, delays_per_level: 4, min_pairs: 6, min_strength: 0.6 }
+  min_strength: MinStrength = each(0.6, 0.2)
+  settings = Settings { max_delay: 10, delays_per_level: 4, min_pairs: 6, min_strength }
   var correlator = Correlator.new(settings), rng = random.new(seed), samples = List<Samples>()
   for _ in 0..rng.between(5, 60) {
     first: i32? = if rng.chance(0.2) { none } else { i32(rng.below(1000)) }
@@ -150,7 +151,9 @@ test "by a direct calculation, a named delay qualifies and no other beats it" (s
     for delay in -4 * resolution..=4 * resolution by resolution {
       here = direct.expected(samples, delay, resolution)
       if here.correlation is some(correlation) and here.strength is some(strength) {
-        if here.pairs >= 6 and strength >= 0.6 { qualified.push((delay, resolution, correlation)) }
+        if here.pairs >= 6 and strength >= min_strength {
+          qualified.push((delay, resolution, correlation))
+        }
       }
     }
   }

@@ -31,22 +31,28 @@ pub data Expected { pairs: Int, correlation: F64? = none, strength: F64? = none 
 // What the curve should show at a delay. At a resolution of 1, both numbers are Pearson's.
 pub fn expected(samples: [Samples], delay: Int, resolution: Int) -> Expected {
   seconds = blocks(samples.map(both => both.second), resolution)
-  var xs = List<List<Int>>(), ys = List<List<Int>>()
+  var xs = List<List<Int>>(), ys = List<List<Int>>(), weight_squares = 0
   for at, x in blocks(samples.map(both => both.first), resolution) {
     if seconds.get(at + delay / resolution) is some(y) and not x.is_empty() and not y.is_empty() {
-      xs.push(x)
-      ys.push(y)
+      // A pair of blocks is listed once for each sample on its thinner side.
+      weight = min(x.size, y.size)
+      weight_squares += weight * weight
+      for _ in 0..weight {
+        xs.push(x)
+        ys.push(y)
+      }
     }
   }
 
-  if is_constant(xs) or is_constant(ys) { return Expected { pairs: xs.size } }
+  pairs = xs.size.mul_div(xs.size, weight_squares, :half_even) else return Expected { pairs: 0 }
+  if is_constant(xs) or is_constant(ys) { return Expected { pairs } }
   (x_means, x_hidden) = averaged(xs, resolution)
   (y_means, y_hidden) = averaged(ys, resolution)
   shared = mean_product(x_means, y_means)
   x_variance = mean_product(x_means, x_means)
   y_variance = mean_product(y_means, y_means)
   Expected {
-    pairs: xs.size,
+    pairs,
     correlation: shared / ((x_variance + x_hidden) * (y_variance + y_hidden)).sqrt(),
     strength: if shared == 0.0 { 0.0 } else { shared / (x_variance * y_variance).sqrt() },
   }

@@ -2,7 +2,7 @@
 
 import lags { BestDelay, Correlator, Settings }
 import random
-import ./signals { noise }
+import ./signals { drifting, noise }
 
 fn best_with_gaps(
   first: [i32],
@@ -18,7 +18,7 @@ fn best_with_gaps(
   correlator.best_delay()
 }
 
-// For a tenth of the time, the link is so bad that only one sample in 500 gets through.
+// For a while, the link is so bad that only one sample in 500 gets through.
 fn survives_outage(at: Int) -> Bool { not (8000 <= at < 10_000) or at % 500 == 0 }
 
 test "the few samples that survive an outage don't make unrelated streams agree" {
@@ -29,10 +29,30 @@ test "the few samples that survive an outage don't make unrelated streams agree"
 }
 
 test "the few samples that survive an outage don't hide or move a perfect echo" {
-  source = noise(each(0..4), 23_280)
+  source = noise(each(0..4), 27_280)
   expect best_with_gaps(source[1280..], source, Settings { max_delay: 2000 }, survives_outage)
       is :found(point)
     and point.delay == 1280
+}
+
+test "a short burst in a sparse record doesn't pass for enough pairs" {
+  // The first 8 blocks of 32 are full, and the other 192 have a sample each.
+  var correlator = Correlator.new(Settings { max_delay: 100, delays_per_level: 4 })
+  for at, sample in noise(1, 200 * 32) {
+    kept: i32? = if at < 8 * 32 or at % 32 == 0 { sample } else { none }
+    correlator.add(kept, kept)
+  }
+
+  // So 4 pairs weigh 32, and 192 weigh 1: (4 * 32 + 192)^2 / (4 * 32^2 + 192) is 23.9.
+  expect correlator.curve().first_where(point => point.delay == 4 * 32)?.pairs == 24
+}
+
+test "a burst doesn't cost a sparse record an echo that's longer than it" {
+  source = drifting(3, 51_000, 200.0)
+  burst = each(0, 300, 800)
+  expect best_with_gaps(source[1000..], source, Settings { max_delay: 2000 }, at => {
+    at % 100 == 0 or at < burst
+  }) is :found(point) and (point.delay - 1000).abs() < point.resolution
 }
 
 // Which samples get through a link that's perfect, patchy, nearly dead or down, for spells of any
