@@ -4,8 +4,8 @@ import ./direct { Samples }
 
 const four_per_level = Settings { max_delay: 20, delays_per_level: 4 }
 
-fn fed(samples: [Samples]) -> Correlator {
-  var correlator = Correlator.new(four_per_level)
+fn fed(samples: [Samples], settings: Settings = four_per_level) -> Correlator {
+  var correlator = Correlator.new(settings)
   for next in samples { correlator.add(next.first, next.second) }
   correlator
 }
@@ -14,8 +14,8 @@ fn correlation_at(correlator: Correlator, delay: Int) -> F64? {
   try correlator.curve().first_where(point => point.delay == delay)?.correlation
 }
 
-fn expect_direct_curve(samples: [Samples]) {
-  for point in fed(samples).curve() {
+fn expect_direct_curve(samples: [Samples], settings: Settings = four_per_level) {
+  for point in fed(samples, settings).curve() {
     expected = direct.expected(samples, point.delay, point.resolution)
     expect point.pairs == expected.pairs
     expect direct.agree(point.correlation, expected.correlation)
@@ -43,6 +43,28 @@ test "every level matches a direct calculation on longer streams with gaps" (see
   }
 
   expect_direct_curve(samples)
+}
+
+test "every level matches a direct calculation for other settings, as gaps come and go" (
+  seed: u32,
+) {
+  set_time_limit(120s)
+  var rng = random.new(seed), samples = List<Samples>()
+  for _ in 0..rng.between(2, 6) {
+    (first_share, second_share) =
+      ([1.0, 0.5, 0.05, 0.0][rng.below(4)], [1.0, 0.5, 0.05, 0.0][rng.below(4)])
+    for _ in 0..rng.below(50) {
+      samples.push(Samples {
+        first: if rng.chance(first_share) { i32.wrap(rng.next()) } else { none },
+        second: if rng.chance(second_share) { i32.wrap(rng.next()) } else { none },
+      })
+    }
+  }
+
+  expect_direct_curve(samples, Settings {
+    max_delay: rng.between(1, 60),
+    delays_per_level: rng.between(4, 9),
+  })
 }
 
 test "samples that cancel in every block correlate at 0 there, and aren't called constant" {
@@ -95,9 +117,7 @@ test "the curve goes one step past max_delay, in logarithmically many points" {
   }
 }
 
-test "each delay of the curve comes from the finest level that reaches it" {
-  max_delay: MaxDelay = each(1, 4, 17, 1000, 3_600_000, 1 << 32)
-  delays_per_level: DelaysPerLevel = each(4, 5, 16)
+fn expect_finest_delays(max_delay: MaxDelay, delays_per_level: DelaysPerLevel) {
   var expected: List<(Int, Int)> = [(0, 1)], delay = 0, resolution = 1
   while delay - resolution < max_delay {
     if delay == delays_per_level * resolution { resolution *= 2 }
@@ -115,4 +135,12 @@ test "each delay of the curve comes from the finest level that reaches it" {
   behind = expected[1..].reversed().map(place => (-place.0, place.1))
   expect one.curve().map(point => (point.delay, Int(point.resolution))) == expected
   expect two.curve().map(point => (point.delay, Int(point.resolution))) == behind + expected
+}
+
+test "each delay of the curve comes from the finest level that reaches it" {
+  expect_finest_delays(each(1, 4, 17, 1000, 3_600_000, 1 << 32), each(4, 5, 16))
+}
+
+test "the curve has the right delays on both sides of each max_delay that adds a level" {
+  expect_finest_delays(each(1..=40), each(4..=9))
 }
