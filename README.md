@@ -66,6 +66,9 @@ The best delay is the point with the highest `correlation`, of those that have `
 ## Limits
 - **Long delays need long streams.** With the defaults, a delay can be named once the streams are 10 to 20 times as long as it is.
 - **The thresholds aren't a test of significance.** Unrelated streams that drift slowly can agree by chance, unless they're many times longer than their forgetting times. A trend counts as memory too. If in doubt, pass each sample's difference from the one before.
+- **`resolution` isn't an error bar.** The best delay is where the measured curve is highest. If noisy streams drift slowly, its top is nearly flat, and noise can put that many steps from the true delay, even when the true one is past `max_delay`. Look at the curve.
+- **A short echo can beat a stronger, longer one,** since a sharp echo at a long delay is faint in `correlation`. To find the strongest, raise `min_strength`.
+- **A forgetting `time` is only as good as `after` and `by` are close.** If few samples are present, short delays have too few pairs, and `time` can be many times too long.
 - **A burst outweighs a sparse record.** At the delays that fit inside it, a stretch with every sample counts almost as if it were the whole record. If it's short, those delays have too few pairs, or agree by chance. Thin it to the usual rate.
 - **`add` fails with `Full` before a sum could overflow.** That's after 2^46 samples for a `max_delay` of an hour of milliseconds, and never before 2^33.
 
