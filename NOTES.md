@@ -1,12 +1,8 @@
 # Notes
 
 ## Open questions about the spec
-- **What is a sample?** The spec speaks of whole-number sums, so a sample is a 32-bit whole number, or missing. A caller with fractions scales them first.
-- **Does a mirror image "agree"?** We say no. A negative correlation shows on the curve, but is never the best delay.
-- **Which strength has to clear the threshold?** At a coarse level, it's the correlation of the averages. That of single samples would hide a sharp echo at a long delay. Among the points that clear it, the highest correlation of single samples wins. So of two sharp echoes, one of 0.45 at delay 5 beats one of 0.89 at delay 1000. Ranking by strength would turn that around, but would pass a noisy short delay off as a coarse one.
 - **Must a peak stand out from the noise?** We say no, since the spec only asks for pairs and strength. So on a nearly flat curve, a bump of noise is named. The alternative is a margin that the curve has to fall by on each side.
-- **What is "pair by pair" at a coarse level?** A pair of blocks weighs as much as the most pairs of samples that it can have at one delay. Counting every block alike would suit a sparse record with a short burst better, but lets the few samples that survive an outage decide the answer.
-- **When has a stream forgotten its past?** We take the usual measure: the first delay at which its correlation with itself falls to 1/e. It's read from the curve, so a stream with few samples present gets a wide crossing. The alternative is to fill in from the coarser levels' short delays, as the best delay does.
+- **Which points does the forgetting time rest on?** It's read from the curve, so a stream with few samples present gets a wide crossing. The alternative is to fill in from the coarser levels' short delays, as the best delay does.
 
 ## Rules that must always hold
 1. At the finest level, my product sums and pair counts are exactly what a direct calculation gives.
@@ -17,6 +13,11 @@
 6. Memory grows with the logarithm of the longest delay, and not at all with the number of samples.
 
 ## Other rules
+- A sample is a 32-bit whole number, or missing.
+- A stream has forgotten its past at the first delay at which its correlation with itself falls to 1/e.
+- A pair of blocks weighs as much as its thinner side, even though that costs a sparse record with a burst the delays that fit inside the burst.
+- The threshold is on the strength of the averages. Among the points that clear it, the highest correlation wins, even against a stronger, longer echo.
+- A mirror image shows on the curve, but is never the best delay.
 - If delays tie for best, the finer one wins, then the shorter, and then the positive one.
 - A best delay needs a neighbor one step to either side, on its own level, that has enough pairs and a correlation that's no higher than its own. Without a correlation, a neighbor can't show that the curve falls away.
 - If the best point lacks such a neighbor, as the last delay of a level and a point on a slope do, the best qualifying point of the next level takes its place, of those at most one of that level's steps away. That repeats until a point has both neighbors. If there's none to take its place, the delay is out of reach.
