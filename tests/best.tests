@@ -1,7 +1,7 @@
 import lags { BestDelay, Correlator, MinStrength, Settings }
 import random
 import ./direct { Samples }
-import ./signals { drifting, noise }
+import ./signals { SlowEcho, drifting, noise }
 
 fn best_of(first: [i32], second: [i32], settings: Settings) -> BestDelay {
   var correlator = Correlator.new(settings)
@@ -12,6 +12,11 @@ fn best_of(first: [i32], second: [i32], settings: Settings) -> BestDelay {
 // Compares a stream with its own echo.
 fn best_of_echo(source: [i32], delay: Int, settings: Settings) -> BestDelay {
   best_of(source[max(delay, 0)..], source[max(-delay, 0)..], settings)
+}
+
+fn best_of_slow(echo: SlowEcho, size: Int, max_delay: Int) -> BestDelay {
+  (first, second) = echo.streams(size)
+  best_of(first, second, Settings { max_delay })
 }
 
 fn plus(a: [i32], b: [i32]) -> List<i32> { List.filled_by(min(a.size, b.size), i => a[i] + b[i]) }
@@ -117,6 +122,29 @@ test "a delay on the slope up to the peak isn't named" {
   second = plus(source, noise(869, 3000))
   expect best_of(first, second, Settings { max_delay: 1000 }) is :found(point)
     and (point.delay - 40).abs() < point.resolution
+}
+
+test "a bump of noise isn't named when the true delay is past max_delay" {
+  echo = SlowEcho { seed: each(1, 13), window: 3000, delay: 300, loudness: 50 }
+  expect best_of_slow(echo, 10_000, max_delay: 100) == :out_of_reach
+}
+
+test "a bump of noise gives way to a level that's coarse enough to show the peak" {
+  echo = SlowEcho { seed: 10, window: 1000, delay: 40, loudness: 30 }
+  expect best_of_slow(echo, 5000, max_delay: 1000) is :found(point)
+    and (point.delay, point.resolution, point.pairs) == (48, 16, 309)
+}
+
+test "a perfect echo is found exactly, even on a nearly flat curve" {
+  echo = SlowEcho { seed: 1, window: 1000, delay: 5, loudness: 0 }
+  expect best_of_slow(echo, 5000, max_delay: 1000) is :found(point)
+    and (point.delay, point.resolution) == (5, 1)
+}
+
+test "a slow echo with a little noise is found right at max_delay" {
+  echo = SlowEcho { seed: 1, window: 200, delay: 100, loudness: 3 }
+  expect best_of_slow(echo, 20_000, max_delay: 100) is :found(point)
+    and (point.delay, point.resolution) == (104, 8)
 }
 
 test "of a repeating pattern's equal peaks, the shortest is named" {

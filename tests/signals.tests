@@ -17,3 +17,49 @@ pub fn drifting(seed: Int, size: Int, memory: F64, deviation: F64 = 1000.0) -> L
 
   samples
 }
+
+// Lehmer's generator. The streams that are made from it are easy to rebuild in any language.
+pub fn draws(seed: Int, size: Int) -> List<Int> {
+  var numbers = List<Int>(), last = seed
+  for _ in 0..size {
+    last = last * 48_271 % 2_147_483_647
+    numbers.push(last)
+  }
+
+  numbers
+}
+
+fn even_noise(seed: Int, size: Int) -> List<i32> {
+  draws(seed, size).map(draw => i32(draw % 2001 - 1000))
+}
+
+// A moving sum of noise, which forgets its past in 0.632 of its window.
+pub fn slow(seed: Int, size: Int, window: Int) -> List<i32> {
+  terms = even_noise(seed, size + window)
+  var samples = List<i32>(), sum = terms[..window].sum(term => Int(term))
+  for at in 0..size {
+    samples.push(i32(sum))
+    sum += terms[at + window] - terms[at]
+  }
+
+  samples
+}
+
+// Two copies of a slow stream, each with noise of its own. The second follows the first.
+pub data SlowEcho { seed: Int, window: Int, delay: Int, loudness: i32 }
+
+pub fn SlowEcho.streams(self, size: Int) -> (List<i32>, List<i32>) {
+  source = slow(@seed, size + @delay, @window)
+  first_noise = even_noise(@seed + 1, size)
+  second_noise = even_noise(@seed + 2, size)
+  first = List.filled_by(size, at => source[at + @delay] + @loudness * first_noise[at])
+  second = List.filled_by(size, at => source[at] + @loudness * second_noise[at])
+  (first, second)
+}
+
+expect draws(1, 2) == [48_271, 182_605_794]
+expect even_noise(1, 3) == [-753, -463, 512]
+expect slow(1, 2, window: 16) == [-2232, -2318]
+
+expect SlowEcho { seed: 1, window: 3000, delay: 300, loudness: 50 }.streams(1)
+  == ([15_367], [31_018])
