@@ -31,6 +31,8 @@ pub fn best_delay(points: [Point], settings: Settings) -> BestDelay {
       and (best.delay - top.delay).abs() <= 2 * (best.resolution - top.resolution)
   }
 
+  claim if result is :found(best) { stands_out(best, points, settings) }
+
   claim (result is :found(_) | :out_of_reach)
     == any point in points { is_convincing(point, settings) }
 
@@ -131,6 +133,25 @@ pub spec fn is_local_best(best: Point, points: [Point], settings: Settings) -> B
       point.correlation is some(beside) and beside <= height
     }
   }
+}
+
+// Whether its level has a point on each side, however far off, that's weaker by its margin.
+pub spec fn stands_out(best: Point, points: [Point], settings: Settings) -> Bool {
+  (any point in points {
+    point.delay < best.delay and is_well_below(point, best, settings)
+  })
+    and any point in points {
+      point.delay > best.delay and is_well_below(point, best, settings)
+    }
+}
+
+spec fn is_well_below(point: Point, best: Point, settings: Settings) -> Bool {
+  top = best.strength else return false
+  low = point.strength else return false
+  point.resolution == best.resolution
+    and is_reliable(point, settings)
+    and low < top
+    and top - low >= 5.0 * (1.0 - top * top) / F64(best.pairs).sqrt()
 }
 
 // The whole rule, as README.md and NOTES.md give it. It shares nothing with the code above.

@@ -5,7 +5,7 @@
 
 pub module
 
-import ./best { is_best_delay, is_local_best }
+import ./best { is_best_delay, is_local_best, stands_out }
 import ./curve { has_both_ways, has_lags, is_in_order, measure, mirrored, sharpest }
 import ./direct { is_constant, pair_count, pairs_at, product_sum }
 import ./direction { Direction }
@@ -140,6 +140,7 @@ pub fn Correlator.curve(self) -> List<Point> {
 pub fn Correlator.best_delay(self) -> BestDelay {
   claim is_best_delay(result, @all_points(), @settings)
   claim if result is :found(point) { is_local_best(point, @all_points(), @settings) }
+  claim if result is :found(point) { stands_out(point, @all_points(), @settings) }
   claim if result is :found(point) {
     is_measured(point, @first.history, @second.history)
       and point.pairs >= @settings.min_pairs
