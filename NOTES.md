@@ -1,13 +1,13 @@
 # Notes
 
 ## Open questions about the spec
-- **Must a peak stand out from the noise?** We say no, since the spec only asks for pairs and strength. So on a nearly flat curve, a bump of noise is named. The alternative is a margin that the curve has to fall by on each side.
+- **Is an equal strength "below" a peak whose margin is 0?** We say no. Two ramps have a strength of exactly 1 at every delay, so their delay is out of reach. The other reading would name delay 0 for them, whatever the true one is.
 - **Which points does the forgetting time rest on?** It's read from the curve, so a stream with few samples present gets a wide crossing. The alternative is to fill in from the coarser levels' short delays, as the best delay does.
 
 ## Rules that must always hold
 1. At the finest level, my product sums and pair counts are exactly what a direct calculation gives.
 2. A missing sample costs me only the pairs that it's in. It's never read as a zero, never shifts the samples after it, and never makes the samples beside it count for more.
-3. I'm never told a best delay that has too few pairs, or doesn't clear my strength threshold.
+3. I'm never told a best delay unless it has enough pairs, clears my threshold, and stands out by its margin on both sides.
 4. A constant stream is reported as having no defined correlation, and never gets a number.
 5. A correlation is always between -1 and 1, however large my samples are.
 6. Memory grows with the logarithm of the longest delay, and not at all with the number of samples.
@@ -20,5 +20,5 @@
 - A mirror image shows on the curve, but is never the best delay.
 - If delays tie for best, the finer one wins, then the shorter, and then the positive one.
 - A best delay needs a neighbor one step to either side, on its own level, that has enough pairs and a correlation that's no higher than its own. Without a correlation, a neighbor can't show that the curve falls away.
-- If the best point lacks such a neighbor, as the last delay of a level and a point on a slope do, the best qualifying point of the next level takes its place, of those at most one of that level's steps away. That repeats until a point has both neighbors. If there's none to take its place, the delay is out of reach.
+- If the best point lacks such a neighbor, as the last delay of a level and a point on a slope do, or doesn't stand out, the best qualifying point of the next level takes its place, of those at most one of that level's steps away. That repeats until a point has both neighbors and stands out. If there's none to take its place, the delay is out of reach.
 - The forgetting time passes over delays that have too few pairs or no correlation, and draws its straight line across them.

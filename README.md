@@ -22,7 +22,7 @@ fn main() {
     :constant => Console.print("a stream never changes")
     :too_few_pairs => Console.print("not enough samples yet")
     :too_weak => Console.print("they don't agree at any delay")
-    :out_of_reach => Console.print("the delay may be longer than these samples can show")
+    :out_of_reach => Console.print("the delay is too long, or the curve too flat, to tell")
   }
 }
 ```
@@ -61,12 +61,16 @@ The finest level pairs single samples. Each level above it pairs averages of blo
 
 At the finest level, both numbers are Pearson's correlation of the pairs that are present. Both are none where either stream is constant over the pairs. A block with gaps has the average of the samples that it has, rounded to a multiple of 1 / `resolution`. A pair of blocks weighs as much as the number of samples on its thinner side, so a nearly empty block counts for little.
 
-The best delay is the point with the highest `correlation`, of those that have `min_pairs` and `min_strength`. Every level offers its short delays too, so one that noise hides at the finest level is still found, at a coarser resolution. A point that may only be on the slope up to a peak is passed over (see NOTES.md).
+The best delay is the point with the highest `correlation`, of those that have `min_pairs` and `min_strength`. Every level offers its short delays too, so one that noise hides at the finest level is still found, at a coarser resolution.
+
+It also has to stand out. A point's margin is 5 × (1 − `strength`²) / √`pairs`. It stands out if its level has a point at a lower delay, and one at a higher delay, whose strengths are each below its own by at least that margin. Those two need `min_pairs` pairs and a correlation, and may be any number of steps away, even beyond delay 0. A point that doesn't stand out, or may only be on the slope up to a peak, gives way to a nearby one of the next level (see NOTES.md). If none will do, the answer is `:out_of_reach`.
 
 ## Limits
 - **Long delays need long streams.** With the defaults, a delay can be named once the streams are 10 to 20 times as long as it is.
-- **The thresholds aren't a test of significance.** Unrelated streams that drift slowly can agree by chance, unless they're many times longer than their forgetting times. A trend counts as memory too. If in doubt, pass each sample's difference from the one before.
-- **`resolution` isn't an error bar.** The best delay is where the measured curve is highest. If noisy streams drift slowly, its top is nearly flat, and noise can put that many steps from the true delay, even when the true one is past `max_delay`. Look at the curve.
+- **`:out_of_reach` can mean that the curve is too flat,** and not only that the delay is too long. A longer `max_delay` gives the curve more room to fall.
+- **Few pairs make the margin wide.** At a strength of 0.5, it's 0.04 for 10,000 pairs, 0.31 for 150 and 0.84 for 20. So with a low `min_pairs`, a real echo may not stand out.
+- **The thresholds and the margin aren't a test of significance.** Unrelated streams that drift slowly can agree by chance, unless they're many times longer than their forgetting times. A trend counts as memory too. If in doubt, pass each sample's difference from the one before.
+- **`resolution` isn't an error bar.** The best delay is where the measured curve is highest. If noisy streams drift slowly, its top is nearly flat, and noise can put that several steps from the true delay, even though it stands out. Look at the curve.
 - **A short echo can beat a stronger, longer one,** since a sharp echo at a long delay is faint in `correlation`. To find the strongest, raise `min_strength`.
 - **A forgetting `time` is only as good as `after` and `by` are close.** If few samples are present, short delays have too few pairs, and `time` can be many times too long.
 - **A burst outweighs a sparse record.** At the delays that fit inside it, a stretch with every sample counts almost as if it were the whole record. If it's short, those delays have too few pairs, or agree by chance. Thin it to the usual rate.
@@ -80,7 +84,7 @@ These hold for any samples, gaps and settings, in every call that returns.
 - **Points.** At every level, a point's `pairs`, and the whole-number covariance and variances behind its `correlation` and `strength`, equal a direct calculation over the blocks' averages and weights (measured.stet). At the finest level, `pairs` is the count that `exact_sums` gives. A point has no correlation exactly when a variance is 0. A curve's points are in order of delay.
 - **Constant streams.** If a stream's samples are all equal, no point has a correlation or a strength, and no best delay or forgetting time is given.
 - **The range.** Before it's rounded to a float, each correlation and strength is between -1 and 1.
-- **The best delay** is one of those points, with at least `min_pairs` pairs and `min_strength` strength. Both of its neighbors have `min_pairs` pairs, and neither has a higher correlation. It's chosen from every delay of every level, by exactly the rules above and in NOTES.md, including ties, neighbors and each reason for naming none. If it takes the place of a higher point, it's less than twice its own resolution away from that one.
+- **The best delay** is one of those points, with at least `min_pairs` pairs and `min_strength` strength. Both of its neighbors have `min_pairs` pairs, and neither has a higher correlation. It stands out on both sides by its margin, as worked out in floats. It's chosen from every delay of every level, by exactly the rules above and in NOTES.md, including ties, neighbors, the margin and each reason for naming none. If it takes the place of a higher point, it's less than twice its own resolution away from that one.
 - **The forgetting time** is found exactly when some point of the curve after 0 has `min_pairs` pairs and has fallen to 1/e. `by` is the first such point, `after` is the last one before it that has a correlation and `min_pairs` pairs (or else 0), and `time` is the straight-line formula between them, in floats. If there's no crossing, `longer_than` gives the last delay after 0 that has both.
 - **Memory.** The levels reach a step past `max_delay`. There are at most 1 + log2(`max_delay`) of them, each of at most `delays_per_level` + 1 delays in each direction, and `add` allocates no memory.
 - **`add`** takes at least 2^33 samples, and changes nothing when it fails.

@@ -11,8 +11,9 @@ pub type BestDelay =
   | too_few_pairs
   // No delay that has min_pairs pairs reaches min_strength.
   | too_weak
-  // The best lies at the edge of the delays that have min_pairs pairs, or on a slope, so the real
-  // peak may be further out. It takes more samples or a longer max_delay to tell.
+  // The best lies at the edge of the delays that have min_pairs pairs, on a slope, or where the
+  // curve is too flat, so the real peak may be elsewhere. It takes more samples or a longer
+  // max_delay to tell.
   | out_of_reach
 
 pub fn best_delay(points: [Point], settings: Settings) -> BestDelay {
@@ -38,9 +39,10 @@ pub fn best_delay(points: [Point], settings: Settings) -> BestDelay {
 
   var best = winner(points, settings) else return why_none_qualifies(points, settings)
 
-  // A point that's missing a neighbor, or has a higher one, may only be on the way up to the peak.
-  // The level above sees further, so it's asked where the peak is.
-  while not is_peak(best, points, settings) {
+  // A point that's missing a neighbor, or has a higher one, may only be on the way up to the peak,
+  // and one that doesn't stand out may only be a bump of noise. The level above sees further, so
+  // it's asked where the peak is.
+  while not (is_peak(best, points, settings) and clears_margin(best, points, settings)) {
     decreases Int.max_value() - best.resolution
     invariant highest(points, settings) is some(top)
       and identical(settled(top, points, settings), settled(best, points, settings))
@@ -82,6 +84,26 @@ fn is_peak(center: Point, points: [Point], settings: Settings) -> Bool {
   neighbors.any(point => point.delay < center.delay)
     and neighbors.any(point => point.delay > center.delay)
     and not neighbors.any(point => point.correlation is some(beside) and beside > height)
+}
+
+// Whether a point's level falls away by its margin somewhere on each side of it.
+fn clears_margin(center: Point, points: [Point], settings: Settings) -> Bool {
+  claim result == stands_out(center, points, settings)
+
+  strength = center.strength else return false
+  margin = 5.0 * (1.0 - strength * strength) / F64(center.pairs).sqrt()
+
+  // A strength of 1 has no margin, but a level that's 1 all along still has no peak.
+  weaker = points.filter(point => {
+    point.resolution == center.resolution
+      and is_trusted(point, settings)
+      and point.strength is some(other)
+      and other < strength
+      and strength - other >= margin
+  })
+
+  weaker.any(point => point.delay < center.delay)
+    and weaker.any(point => point.delay > center.delay)
 }
 
 fn is_beside(point: Point, center: Point) -> Bool {
@@ -184,11 +206,13 @@ spec fn outranks(a: Point, b: Point) -> Bool {
   a.delay > 0 and b.delay < 0
 }
 
-// The point itself if it's a peak, or else the one that takes its place.
+// The point itself if it's a peak that stands out, or else the one that takes its place.
 spec fn settled(start: Point, points: [Point], settings: Settings) -> Point? {
   decreases Int.max_value() - start.resolution
 
-  if is_surrounded(start, points, settings) and is_local_best(start, points, settings) {
+  if is_surrounded(start, points, settings)
+      and is_local_best(start, points, settings)
+      and stands_out(start, points, settings) {
     return start
   }
 

@@ -70,3 +70,40 @@ test "a point on a slope doesn't take an edge's place, whichever way the slope r
   peak = strong(12 * side, 4, 0.75)
   expect best_delay([edge] + slope + with_neighbors(peak), wanted) == :found(peak)
 }
+
+// Its margin is 5 * (1 - 0.75^2) / sqrt(100), which is 7/32, and neither neighbor is that far down.
+fn flat_top(delay: Int, resolution: Resolution) -> List<Point> {
+  center = Point { delay, resolution, pairs: 100, correlation: 0.7, strength: 0.75 }
+  beside = Point { ..center, correlation: 0.6, strength: 0.7 }
+  [
+    center,
+    Point { ..beside, delay: delay - resolution },
+    Point { ..beside, delay: delay + resolution },
+  ]
+}
+
+test "a peak needs a point on each side that's weaker by its margin, however far away" {
+  side = each(-1, 1)
+  at_margin = 0.75 - 7.0 / 32.0
+  others = flat_top(2, 1) + [weak(2 - 9 * side, 1)]
+  low = Point { ..weak(2 + 9 * side, 1), strength: at_margin }
+  expect best_delay(others + [low], wanted) == :found(others[0])
+
+  lacking = each(
+    Point { ..low, strength: at_margin.nextafter(1.0) },
+    Point { ..low, pairs: 9 },
+    Point { ..low, correlation: none, strength: none },
+    Point { ..low, resolution: 2 },
+    Point { ..low, delay: 2 - 8 * side },
+  )
+
+  expect best_delay(others + [lacking], wanted) == :out_of_reach
+}
+
+test "a point that takes a bump's place has to stand out too" {
+  bumps = flat_top(8, 1) + flat_top(8, 2)
+  expect best_delay(bumps, wanted) == :out_of_reach
+
+  peak = strong(12, 4, 0.6)
+  expect best_delay(bumps + with_neighbors(peak), wanted) == :found(peak)
+}

@@ -53,7 +53,7 @@ fn main() {
     :constant => "A thermometer is stuck."
     :too_few_pairs => "There aren't enough readings yet."
     :too_weak => "The thermometers don't agree at any delay."
-    :out_of_reach => "The delay may be longer than these readings can show."
+    :out_of_reach => "The delay is too long, or the curve too flat, to tell."
   })
 
   Console.print(match inlet.forgetting_time() {

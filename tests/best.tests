@@ -147,6 +147,11 @@ test "a slow echo with a little noise is found right at max_delay" {
     and (point.delay, point.resolution) == (104, 8)
 }
 
+test "two ramps agree perfectly at every delay, so none is named" {
+  ramp = List.filled_by(2000, at => i32(at))
+  expect best_of_echo(ramp, each(0, 5, 300), Settings { max_delay: 100 }) == :out_of_reach
+}
+
 test "of a repeating pattern's equal peaks, the shortest is named" {
   sawtooth = List.filled_by(400, at => i32(at % 6))
   settings = Settings { max_delay: 100 }
@@ -163,13 +168,33 @@ test "a constant stream is reported as constant, and an empty one as too short" 
   expect best_of([1], [2], settings) == :too_few_pairs
 }
 
+// For a level whose delays go four steps each way, and a min_pairs of 6.
+fn stands_out(samples: [Samples], delay: Int, resolution: Int) -> Bool {
+  center = direct.expected(samples, delay, resolution)
+  strength = center.strength else return false
+  limit = strength - 5.0 * (1.0 - strength.powi(2)) / F64(center.pairs).sqrt()
+  var sides = Set<Int>()
+  for other in -4 * resolution..=4 * resolution by resolution {
+    there = direct.expected(samples, other, resolution)
+    if there.pairs >= 6 and there.strength is some(low) and low <= limit {
+      sides.add((other - delay).sign())
+    }
+  }
+
+  sides.has(-1) and sides.has(1)
+}
+
 test "by a direct calculation, a named delay qualifies and no other beats it" (seed: u32) {
   min_strength: MinStrength = each(0.6, 0.2)
   settings = Settings { max_delay: 10, delays_per_level: 4, min_pairs: 6, min_strength }
   var correlator = Correlator.new(settings), rng = random.new(seed), samples = List<Samples>()
-  for _ in 0..rng.between(5, 60) {
-    first: i32? = if rng.chance(0.2) { none } else { i32(rng.below(1000)) }
-    second: i32? = if rng.chance(0.2) { none } else { i32(rng.below(1000)) }
+
+  // Unrelated streams seldom have a peak that stands out, so related ones are tried too.
+  shared = drifting(seed, 70, 3.0, deviation: each(0.0, 1000.0))
+  lead = rng.below(10)
+  for at in 0..rng.between(5, 60) {
+    first: i32? = if rng.chance(0.2) { none } else { shared[at + lead] + i32(rng.below(1000)) }
+    second: i32? = if rng.chance(0.2) { none } else { shared[at] + i32(rng.below(1000)) }
     samples.push(Samples { first, second })
     correlator.add(first, second)
   }
@@ -191,6 +216,7 @@ test "by a direct calculation, a named delay qualifies and no other beats it" (s
   (delay, resolution, height) = qualified.max_by(entry => entry.2) else return
   if answer is :found(point) {
     expect qualified.any(entry => (entry.0, entry.1) == (point.delay, point.resolution))
+    expect stands_out(samples, point.delay, point.resolution)
   }
 
   is_peak = delay.abs() < 4 * resolution and [-resolution, resolution].all(step => {
@@ -198,7 +224,7 @@ test "by a direct calculation, a named delay qualifies and no other beats it" (s
     neighbor.pairs >= 6 and neighbor.correlation is some(beside) and beside <= height
   })
 
-  if is_peak {
+  if is_peak and stands_out(samples, delay, resolution) {
     expect answer is :found(top) and (top.delay, top.resolution) == (delay, resolution)
   } else if answer is :found(wider) {
     expect wider.resolution > resolution and (wider.delay - delay).abs() < 2 * wider.resolution
