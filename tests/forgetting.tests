@@ -1,10 +1,20 @@
 import lags { Autocorrelator, Correlator, ForgettingTime, Settings }
 import random
-import ./signals { drifting, noise }
+import ./signals { draws, drifting, noise, slow }
 
 fn time_of(samples: [i32], max_delay: Int = 1000) -> ForgettingTime {
   var correlator = Autocorrelator.new(Settings { max_delay })
   for sample in samples { correlator.add(sample) }
+  correlator.forgetting_time()
+}
+
+// Only one sample in 100 gets through, at random.
+fn time_of_thinned(samples: [i32]) -> ForgettingTime {
+  var correlator = Autocorrelator.new(Settings { max_delay: 1000 })
+  for at, draw in draws(2, samples.size) {
+    correlator.add(if draw % 100 == 0 { samples[at] } else { none })
+  }
+
   correlator.forgetting_time()
 }
 
@@ -54,6 +64,18 @@ test "delays that have no pairs widen the crossing" {
 
   expect correlator.forgetting_time() is :found(crossing)
     and (crossing.after, crossing.by) == (0, 5)
+}
+
+test "a sparse stream's time rests on the coarser levels' short delays" {
+  (window, expected) = each((16, ("13.06", 0, 16)), (160, ("100.21", 96, 112)))
+  expect time_of_thinned(slow(1, 200_000, window)) is :found(crossing)
+    and (crossing.time.to_fixed(2)[..], crossing.after, crossing.by) == expected
+}
+
+test "a stream with no gaps has its time from the finest level that reaches it" {
+  expect time_of(slow(1, 20_000, window: 16)) is :found(crossing)
+    and crossing.time.to_fixed(2) == "10.33"
+    and (crossing.after, crossing.by) == (10, 11)
 }
 
 test "a stream that hasn't forgotten says how far it was followed" {
