@@ -52,6 +52,19 @@ pub fn forgetting_time(points: [Point], settings: Settings) -> ForgettingTime {
   if shows_constant(points) { :constant } else { :too_few_pairs }
 }
 
+// Whether no reliable point after 0 lies in the stretch that an answer says nothing about.
+pub spec fn passes_over_none(answer: ForgettingTime, points: [Point], settings: Settings) -> Bool {
+  every point in points {
+    if point.delay > 0 and is_reliable(point, settings) {
+      match answer {
+        :found(crossing) => point.delay <= crossing.after or point.delay >= crossing.by
+        :longer_than(longest) => point.delay <= longest
+        :constant | :too_few_pairs => false
+      }
+    }
+  }
+}
+
 // The whole rule. It shares nothing with the code above, not even the number 1/e.
 pub spec fn is_forgetting_time(
   answer: ForgettingTime,

@@ -9,7 +9,7 @@ import ./best { is_best_delay, is_local_best, stands_out }
 import ./curve { has_both_ways, has_lags, is_in_order, measure, mirrored, sharpest }
 import ./direct { is_constant, pair_count, pairs_at, product_sum }
 import ./direction { Direction }
-import ./forgetting { is_forgetting_time }
+import ./forgetting { is_forgetting_time, passes_over_none }
 import ./measured { is_measured }
 import ./proofs/constant { constant_is_undefined }
 import ./settings
@@ -237,16 +237,28 @@ pub fn Autocorrelator.curve(self) -> List<Point> {
     constant_is_undefined(result, @samples.history, @samples.history)
   }
 
-  sharpest(measure(@direction, @samples, @samples))
+  sharpest(@all_points())
 }
 
 // Returns the delay at which the correlation first falls to 1/e, or the reason that there's none.
 pub fn Autocorrelator.forgetting_time(self) -> ForgettingTime {
   claim is_forgetting_time(result, @curve(), @settings)
+  claim passes_over_none(result, @all_points(), @settings)
   claim if result is :found(crossing) { 0 <= crossing.after < crossing.by }
   claim if is_constant(@samples.history) { result is :constant | :too_few_pairs }
 
   forgetting.forgetting_time(@curve(), @settings)
+}
+
+// Every delay of every level.
+fn Autocorrelator.all_points(self) -> List<Point> {
+  claim every point in result {
+    point.delay >= 0 and is_measured(point, @samples.history, @samples.history)
+  }
+
+  claim every level, size in @samples.line_sizes() { has_lags(result, level, 0, size) }
+
+  measure(@direction, @samples, @samples)
 }
 
 fn require_room(samples: Stream) fails Full {

@@ -1,5 +1,6 @@
 import lags { Autocorrelator, Correlator, ForgettingTime, Settings }
 import random
+import ./direct { Samples }
 import ./signals { draws, drifting, noise, slow }
 
 fn time_of(samples: [i32], max_delay: Int = 1000) -> ForgettingTime {
@@ -87,4 +88,53 @@ test "a stream that hasn't forgotten says how far it was followed" {
 test "a constant or short stream has no forgetting time" {
   expect time_of(List.filled(each(2, 1000), i32(-3))) == :constant
   expect time_of(noise(5, each(0, 1, 150))) == :too_few_pairs
+}
+
+// The correlation of the finest level that has enough pairs at a delay. It's for four delays to a
+// level, and a max_delay of 20.
+fn judged(samples: [Samples], delay: Int, min_pairs: Int) -> F64? {
+  for resolution in [1, 2, 4, 8] {
+    if delay % resolution != 0 or delay > 4 * resolution { continue }
+    here = direct.expected(samples, delay, resolution)
+    if here.pairs >= min_pairs and here.correlation is not none { return here.correlation }
+  }
+
+  none
+}
+
+test "by a direct calculation, the time rests on each delay that any level can judge" (seed: u32) {
+  set_time_limit(120s)
+  settings = Settings { max_delay: 20, delays_per_level: 4, min_pairs: 12 }
+  var correlator = Autocorrelator.new(settings), rng = random.new(seed), samples = List<Samples>()
+  share = [1.0, 0.5, 0.2, 0.1][rng.below(4)]
+  for sample in drifting(seed, rng.between(20, 400), F64(rng.between(1, 60))) {
+    kept: i32? = if rng.chance(share) { sample } else { none }
+    samples.push(Samples { first: kept, second: kept })
+    correlator.add(kept)
+  }
+
+  answer = correlator.forgetting_time()
+  level = (-1.0).exp()
+  var after = 0, above = 1.0
+  for delay in 1..=32 {
+    correlation = judged(samples, delay, settings.min_pairs) else continue
+    if correlation <= level {
+      time = F64(after) + F64(delay - after) * (above - level) / (above - correlation)
+      expect answer is :found(crossing)
+        and (crossing.after, crossing.by) == (after, delay)
+        and direct.agree(crossing.time, time)
+      return
+    }
+
+    (after, above) = (delay, correlation)
+  }
+
+  present = samples.filter_map(both => both.first)
+  if after > 0 {
+    expect answer == :longer_than(after)
+  } else if present.size >= 2 and present.min() == present.max() {
+    expect answer == :constant
+  } else {
+    expect answer == :too_few_pairs
+  }
 }
