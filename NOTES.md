@@ -2,7 +2,6 @@
 
 ## Open questions about the spec
 - **Is an equal strength "below" a peak whose margin is 0?** We say no. Two ramps have a strength of exactly 1 at every delay, so their delay is out of reach. The other reading would name delay 0 for them, whatever the true one is.
-- **Which points does the forgetting time rest on?** It's read from the curve, so a stream with few samples present gets a wide crossing. The alternative is to fill in from the coarser levels' short delays, as the best delay does.
 
 ## Rules that must always hold
 1. At the finest level, my product sums and pair counts are exactly what a direct calculation gives.
@@ -11,6 +10,7 @@
 4. A constant stream is reported as having no defined correlation, and never gets a number.
 5. A correlation is always between -1 and 1, however large my samples are.
 6. Memory grows with the logarithm of the longest delay, and not at all with the number of samples.
+7. My forgetting time never passes over a delay at which some level has enough pairs and a correlation.
 
 ## Other rules
 - A sample is a 32-bit whole number, or missing.
@@ -21,4 +21,4 @@
 - If delays tie for best, the finer one wins, then the shorter, and then the positive one.
 - A best delay needs a neighbor one step to either side, on its own level, that has enough pairs and a correlation that's no higher than its own. Without a correlation, a neighbor can't show that the curve falls away.
 - If the best point lacks such a neighbor, as the last delay of a level and a point on a slope do, or doesn't stand out, the best qualifying point of the next level takes its place, of those at most one of that level's steps away. That repeats until a point has both neighbors and stands out. If there's none to take its place, the delay is out of reach.
-- The forgetting time passes over delays that have too few pairs or no correlation, and draws its straight line across them.
+- The forgetting time draws its straight line across the delays that it passes over, and from 1 at delay 0 if it passes over all before the crossing.

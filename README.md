@@ -65,6 +65,8 @@ The best delay is the point with the highest `correlation`, of those that have `
 
 It also has to stand out. A point's margin is 5 × (1 − `strength`²) / √`pairs`. It stands out if its level has a point at a lower delay, and one at a higher delay, whose strengths are each below its own by at least that margin. Those two need `min_pairs` pairs and a correlation, and may be any number of steps away, even beyond delay 0. A point that doesn't stand out, or may only be on the slope up to a peak, gives way to a nearby one of the next level (see NOTES.md). If none will do, the answer is `:out_of_reach`.
 
+The forgetting time rests on every level too. Each delay after 0 is judged by the finest point at exactly that delay, of any level, that has `min_pairs` pairs and a correlation. A delay with no such point is passed over. With no gaps, those points are the curve's own.
+
 ## Limits
 - **Long delays need long streams.** With the defaults, a delay can be named once the streams are 10 to 20 times as long as it is.
 - **`:out_of_reach` can mean that the curve is too flat,** and not only that the delay is too long. A longer `max_delay` gives the curve more room to fall.
@@ -72,7 +74,8 @@ It also has to stand out. A point's margin is 5 × (1 − `strength`²) / √`pa
 - **The thresholds and the margin aren't a test of significance.** Unrelated streams that drift slowly can agree by chance, unless they're many times longer than their forgetting times. A trend counts as memory too. If in doubt, pass each sample's difference from the one before.
 - **`resolution` isn't an error bar.** The best delay is where the measured curve is highest. If noisy streams drift slowly, its top is nearly flat, and noise can put that several steps from the true delay, even though it stands out. Look at the curve.
 - **A short echo can beat a stronger, longer one,** since a sharp echo at a long delay is faint in `correlation`. To find the strongest, raise `min_strength`.
-- **A forgetting `time` is only as good as `after` and `by` are close.** If few samples are present, short delays have too few pairs, and `time` can be many times too long.
+- **A forgetting `time` is no finer than the points that it rests on.** If few samples are present, those are coarse ones, so `after` and `by` are far apart, and each blends the delays around it.
+- **If your stream has only every kth sample, pass just those samples,** and multiply the time by k. With `none` between them, a coarse point can put the time too early, or too late, since its pairs of samples aren't at its own delay.
 - **A burst outweighs a sparse record.** At the delays that fit inside it, a stretch with every sample counts almost as if it were the whole record. If it's short, those delays have too few pairs, or agree by chance. Thin it to the usual rate.
 - **`add` fails with `Full` before a sum could overflow.** That's after 2^46 samples for a `max_delay` of an hour of milliseconds, and never before 2^33.
 
@@ -85,7 +88,7 @@ These hold for any samples, gaps and settings, in every call that returns.
 - **Constant streams.** If a stream's samples are all equal, no point has a correlation or a strength, and no best delay or forgetting time is given.
 - **The range.** Before it's rounded to a float, each correlation and strength is between -1 and 1.
 - **The best delay** is one of those points, with at least `min_pairs` pairs and `min_strength` strength. Both of its neighbors have `min_pairs` pairs, and neither has a higher correlation. It stands out on both sides by its margin, as worked out in floats. It's chosen from every delay of every level, by exactly the rules above and in NOTES.md, including ties, neighbors, the margin and each reason for naming none. If it takes the place of a higher point, it's less than twice its own resolution away from that one.
-- **The forgetting time** is found exactly when some point of the curve after 0 has `min_pairs` pairs and has fallen to 1/e. `by` is the first such point, `after` is the last one before it that has a correlation and `min_pairs` pairs (or else 0), and `time` is the straight-line formula between them, in floats. If there's no crossing, `longer_than` gives the last delay after 0 that has both.
+- **The forgetting time** never passes over a delay at which some level has `min_pairs` pairs and a correlation, and judges each by the finest such point. It's found exactly when one of those has fallen to 1/e. `by` is the first that has, `after` is the judged delay before it (or else 0), and `time` is the straight-line formula between them, in floats. If there's no crossing, `longer_than` gives the last judged delay.
 - **Memory.** The levels reach a step past `max_delay`. There are at most 1 + log2(`max_delay`) of them, each of at most `delays_per_level` + 1 delays in each direction, and `add` allocates no memory.
 - **`add`** takes at least 2^33 samples, and changes nothing when it fails.
 
@@ -96,6 +99,7 @@ That no sum overflows before `Full`, and that the settings are in range, are als
 The rest is only tested:
 - Each point's `correlation` and `strength` as floats, against a separate plain calculation. That includes that a variance is 0 only where a stream is constant.
 - Which delays `curve` returns, and that each comes from the finest level that reaches it.
+- That a stream with no gaps has the forgetting time that its curve alone gives.
 - That rounding never puts a forgetting `time` outside its crossing.
 - That gaps don't give white noise a delay that it doesn't have.
 - That known echoes are found, from a millisecond to an hour, and that known memories are measured.

@@ -1,6 +1,6 @@
 // Decides how long a stream takes to forget its past, or why that can't be said.
 
-import ./curve { Point, is_in_order, is_reliable, is_trusted, is_undefined, shows_constant }
+import ./curve { Point, is_reliable, is_trusted, is_undefined, shows_constant }
 import ./settings { Settings }
 
 // 1/e. A stream whose correlation is e^(-delay / t) falls to this after t samples.
@@ -19,25 +19,30 @@ pub type ForgettingTime =
 // `time` is on a straight line between the two, so it's only as good as they are close.
 pub data Crossing { time: F64, after: Int, by: Int }
 
-// The points have to be in order of their delays.
+// The points can be of any level, and in any order.
 pub fn forgetting_time(points: [Point], settings: Settings) -> ForgettingTime {
   claim is_forgetting_time(result, points, settings)
+  claim passes_over_none(result, points, settings)
   claim if every point in points { point.correlation is none } {
     result is :constant | :too_few_pairs
   }
 
   // A crossing never runs backward.
-  claim if result is :found(crossing) and is_in_order(points) and points[0].delay >= 0 {
-    0 <= crossing.after < crossing.by
-  }
+  claim if result is :found(crossing) { 0 <= crossing.after < crossing.by }
+
+  // In this order, the first trusted point at a delay is the finest, and the rest are skipped.
+  ordered = points.sorted_by(point => (point.delay, point.resolution))
 
   // Any stream that varies agrees with itself perfectly at delay 0.
   var after = 0, remembered = 1.0
-  for at, point in points {
-    invariant identical((after, remembered), last_known(points[..at], settings))
-    invariant after == 0 or any earlier in points[..at] { earlier.delay == after }
+  for at, point in ordered {
+    invariant after >= 0 and identical(judged(after, points, settings), some(remembered))
+    invariant remembers_until(after, points, settings)
+    invariant every done in ordered[..at] {
+      if is_reliable(done, settings) { done.delay <= after }
+    }
 
-    if point.delay == 0 or not is_trusted(point, settings) { continue }
+    if point.delay <= after or not is_trusted(point, settings) { continue }
     correlation = point.correlation else panic("a trusted point has a correlation")
     if correlation <= forgotten {
       share = (remembered - forgotten) / (remembered - correlation)
@@ -71,39 +76,50 @@ pub spec fn is_forgetting_time(
   points: [Point],
   settings: Settings,
 ) -> Bool {
-  if points.find_where(point => shows_forgetting(point, settings)) is some(at) {
-    return answer is :found(crossing)
-      and is_crossing(crossing, last_known(points[..at], settings), points[at])
+  if not passes_over_none(answer, points, settings) { return false }
+  match answer {
+    :found(crossing) => {
+      remembers_until(crossing.after, points, settings) and is_crossing(crossing, points, settings)
+    }
+    :longer_than(longest) => {
+      longest > 0
+        and judged(longest, points, settings) is not none
+        and remembers_until(longest, points, settings)
+    }
+    :constant => is_undefined(points)
+    :too_few_pairs => not is_undefined(points)
   }
-
-  (delay, _) = last_known(points, settings)
-  if delay > 0 { return answer is :longer_than(longest) and longest == delay }
-  if is_undefined(points) { answer is :constant } else { answer is :too_few_pairs }
 }
 
-pub spec fn shows_forgetting(point: Point, settings: Settings) -> Bool {
-  point.delay != 0
-    and is_reliable(point, settings)
-    and point.correlation is some(correlation)
-    and correlation <= one_over_e()
+// The correlation of the finest reliable point at a delay. At delay 0, it's always 1.
+spec fn judged(delay: Int, points: [Point], settings: Settings) -> F64? {
+  if delay == 0 { return 1.0 }
+  finest =
+    try points.first_where(point => point.delay == delay and is_finest(point, points, settings))
+  finest.correlation
 }
 
-// The delay and correlation of the last reliable point after 0, or else those of delay 0.
-spec fn last_known(points: [Point], settings: Settings) -> (Int, F64) {
-  last = points.last() else return (0, 1.0)
-  if last.delay != 0 and is_reliable(last, settings) and last.correlation is some(correlation) {
-    return (last.delay, correlation)
+spec fn is_finest(point: Point, points: [Point], settings: Settings) -> Bool {
+  is_reliable(point, settings) and every other in points {
+    if other.delay == point.delay and is_reliable(other, settings) {
+      other.resolution >= point.resolution
+    }
   }
-
-  last_known(points[..points.size - 1], settings)
 }
 
-spec fn is_crossing(crossing: Crossing, start: (Int, F64), end: Point) -> Bool {
-  (after, above) = start
-  below = end.correlation else return false
+spec fn remembers_until(last: Int, points: [Point], settings: Settings) -> Bool {
+  every delay in 1..=last {
+    if judged(delay, points, settings) is some(correlation) { correlation > one_over_e() }
+  }
+}
+
+spec fn is_crossing(crossing: Crossing, points: [Point], settings: Settings) -> Bool {
+  above = judged(crossing.after, points, settings) else return false
+  below = judged(crossing.by, points, settings) else return false
   share = (above - one_over_e()) / (above - below)
-  (crossing.after, crossing.by) == (after, end.delay)
-    and identical(crossing.time, F64(after) + share * F64(end.delay - after))
+  0 <= crossing.after < crossing.by
+    and below <= one_over_e()
+    and identical(crossing.time, F64(crossing.after) + share * F64(crossing.by - crossing.after))
 }
 
 spec fn one_over_e() -> F64 { 1.0 / 2.718281828459045 }

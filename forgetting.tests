@@ -42,6 +42,22 @@ test "the straight line goes across delays that have too few pairs or no correla
   expect forgetting_time(points[..2], wanted) == :longer_than(2)
 }
 
+test "a delay is judged by its finest point that has enough pairs and a correlation" {
+  level = (-1.0).exp()
+  passed_over = each(point(8, 1, 0.9, pairs: 9), point(8, 1, none))
+  points = [
+    point(4, 1, level + 0.3),
+    passed_over,
+    point(4, 2, 0.0),
+    point(8, 2, level - 0.1),
+    point(4, 4, 0.9),
+    point(8, 4, 0.9),
+  ]
+
+  expect_crossing(points, 4, 8, 7.0)
+  expect_crossing(points.reversed(), 4, 8, 7.0)
+}
+
 test "with no point before the crossing, the straight line starts from 1 at delay 0" {
   points = [point(0, 1, 1.0), point(1, 1, none, pairs: 0), point(2, 1, 0.0)]
   expect_crossing(points, 0, 2, 2.0 * (1.0 - (-1.0).exp()))

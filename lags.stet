@@ -241,13 +241,17 @@ pub fn Autocorrelator.curve(self) -> List<Point> {
 }
 
 // Returns the delay at which the correlation first falls to 1/e, or the reason that there's none.
+//
+// A delay that has too few pairs on the curve can still be judged by a coarser level.
 pub fn Autocorrelator.forgetting_time(self) -> ForgettingTime {
-  claim is_forgetting_time(result, @curve(), @settings)
+  claim is_forgetting_time(result, @all_points(), @settings)
   claim passes_over_none(result, @all_points(), @settings)
   claim if result is :found(crossing) { 0 <= crossing.after < crossing.by }
-  claim if is_constant(@samples.history) { result is :constant | :too_few_pairs }
+  claim if is_constant(@samples.history) { result is :constant | :too_few_pairs } by {
+    constant_is_undefined(@all_points(), @samples.history, @samples.history)
+  }
 
-  forgetting.forgetting_time(@curve(), @settings)
+  forgetting.forgetting_time(@all_points(), @settings)
 }
 
 // Every delay of every level.

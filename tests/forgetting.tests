@@ -107,7 +107,8 @@ test "by a direct calculation, the time rests on each delay that any level can j
   settings = Settings { max_delay: 20, delays_per_level: 4, min_pairs: 12 }
   var correlator = Autocorrelator.new(settings), rng = random.new(seed), samples = List<Samples>()
   share = [1.0, 0.5, 0.2, 0.1][rng.below(4)]
-  for sample in drifting(seed, rng.between(20, 400), F64(rng.between(1, 60))) {
+  deviation = if rng.chance(0.1) { 0.0 } else { 1000.0 }
+  for sample in drifting(seed, rng.between(20, 400), F64(rng.between(1, 60)), deviation) {
     kept: i32? = if rng.chance(share) { sample } else { none }
     samples.push(Samples { first: kept, second: kept })
     correlator.add(kept)
