@@ -1,7 +1,7 @@
 # Notes
 
 ## Open questions about the spec
-- **Is an equal strength "below" a peak whose margin is 0?** We say no. Two ramps have a strength of exactly 1 at every delay, so their delay is out of reach. The other reading would name delay 0 for them, whatever the true one is.
+None.
 
 ## Rules that must always hold
 1. At the finest level, my product sums and pair counts are exactly what a direct calculation gives.
@@ -11,14 +11,24 @@
 5. A correlation is always between -1 and 1, however large my samples are.
 6. Memory grows with the logarithm of the longest delay, and not at all with the number of samples.
 7. My forgetting time never passes over a delay at which some level has enough pairs and a correlation.
+8. Every echo that I'm told of has enough pairs, clears my threshold, and stands out on both sides, upright or inverted.
+9. No echo is listed twice, and none is left out: every peak is listed, or is the same echo as one that is.
+10. If I'm told a best delay, that very point is in the list of echoes.
 
 ## Other rules
 - A sample is a 32-bit whole number, or missing.
 - A stream has forgotten its past at the first delay at which its correlation with itself falls to 1/e.
 - A pair of blocks weighs as much as its thinner side, even though that costs a sparse record with a burst the delays that fit inside the burst.
 - The threshold is on the strength of the averages. Among the points that clear it, the highest correlation wins, even against a stronger, longer echo.
-- A mirror image shows on the curve, but is never the best delay.
+- A mirror image shows on the curve, and can be listed as an inverted echo, but is never the best delay.
 - If delays tie for best, the finer one wins, then the shorter, and then the positive one.
 - A best delay needs a neighbor one step to either side, on its own level, that has enough pairs and a correlation that's no higher than its own. Without a correlation, a neighbor can't show that the curve falls away.
+- An equal strength is never "below" a peak, even one whose margin is 0. So two ramps, whose strength is 1 at every delay, have no best delay and no echoes.
 - If the best point lacks such a neighbor, as the last delay of a level and a point on a slope do, or doesn't stand out, the best qualifying point of the next level takes its place, of those at most one of that level's steps away. That repeats until a point has both neighbors and stands out. If there's none to take its place, the delay is out of reach.
 - The forgetting time draws its straight line across the delays that it passes over, and from 1 at delay 0 if it passes over all before the crossing.
+- Any point of any level is a peak if it passes what a best delay must. One that fails is dropped, and nothing takes its place. For one stream, only the delays from 0 up exist, so 0 is never a peak.
+- A point with a negative strength is judged with the sign of every correlation and strength turned, and such a peak is inverted. Any other is upright, even with a strength of 0.
+- A peak's span is the delays strictly between the nearest point on each side that lets it stand out. Two peaks are the same echo if both are upright or both inverted, and either one's delay is in the other's span.
+- Peaks are taken in turn: first the best delay, if two streams have one, and then by correlation, farthest from 0 first, with ties as for the best delay. Each is listed, unless it's the same echo as one that's already listed.
+- The echoes are constant or have too few pairs where the best delay says so, or for one stream the forgetting time. Otherwise they're a list, which may be empty, in order of delay, and the finer first at equal delays.
+- An echo's estimate is delay + resolution × (later − earlier) / (2 × (own − lower)), from its own correlation and its neighbors', turned if it's inverted. If all three are equal, it's the delay.
