@@ -75,7 +75,7 @@ fn winner(points: [Point], settings: Settings) -> Point? {
 }
 
 // Whether the curve can be seen to rise no higher on either side of a point.
-fn is_peak(center: Point, points: [Point], settings: Settings) -> Bool {
+pub fn is_peak(center: Point, points: [Point], settings: Settings) -> Bool {
   claim result
     == (is_surrounded(center, points, settings) and is_local_best(center, points, settings))
 
@@ -90,20 +90,22 @@ fn is_peak(center: Point, points: [Point], settings: Settings) -> Bool {
 fn clears_margin(center: Point, points: [Point], settings: Settings) -> Bool {
   claim result == stands_out(center, points, settings)
 
+  weaker = points.filter(point => is_weaker_by_margin(point, center, settings))
+  weaker.any(point => point.delay < center.delay)
+    and weaker.any(point => point.delay > center.delay)
+}
+
+// Whether a point lets another one stand out, on the side that it's on.
+pub fn is_weaker_by_margin(point: Point, center: Point, settings: Settings) -> Bool {
   strength = center.strength else return false
   margin = 5.0 * (1.0 - strength * strength) / F64(center.pairs).sqrt()
 
   // A strength of 1 has no margin, but a level that's 1 all along still has no peak.
-  weaker = points.filter(point => {
-    point.resolution == center.resolution
-      and is_trusted(point, settings)
-      and point.strength is some(other)
-      and other < strength
-      and strength - other >= margin
-  })
-
-  weaker.any(point => point.delay < center.delay)
-    and weaker.any(point => point.delay > center.delay)
+  point.resolution == center.resolution
+    and is_trusted(point, settings)
+    and point.strength is some(other)
+    and other < strength
+    and strength - other >= margin
 }
 
 fn is_beside(point: Point, center: Point) -> Bool {
@@ -115,7 +117,7 @@ fn is_just_above(point: Point, below: Point) -> Bool {
   point.resolution == 2 * below.resolution and (point.delay - below.delay).abs() <= point.resolution
 }
 
-fn qualifies(point: Point, settings: Settings) -> Bool {
+pub fn qualifies(point: Point, settings: Settings) -> Bool {
   is_trusted(point, settings)
     and point.strength is some(strength)
     and strength >= settings.min_strength
