@@ -124,7 +124,7 @@ pub fn qualifies(point: Point, settings: Settings) -> Bool {
 }
 
 // A tie goes to the finer point, then to the shorter delay, and then to the positive one.
-fn beats(a: Point, b: Point) -> Bool {
+pub fn beats(a: Point, b: Point) -> Bool {
   claim if a.correlation is not none and b.correlation is not none { result == outranks(a, b) }
 
   if a.correlation is some(mine) and b.correlation is some(theirs) and mine != theirs {

@@ -9,6 +9,7 @@ import ./best { is_best_delay, is_local_best, stands_out }
 import ./curve { has_both_ways, has_lags, is_in_order, measure, mirrored, sharpest }
 import ./direct { is_constant, pair_count, pairs_at, product_sum }
 import ./direction { Direction }
+import ./echoes { list_echoes }
 import ./forgetting { is_forgetting_time, passes_over_none }
 import ./measured { is_measured }
 import ./proofs/constant { constant_is_undefined }
@@ -27,6 +28,8 @@ pub type Resolution = curve.Resolution
 pub type Correlation = curve.Correlation
 pub type ExactSums = tally.ExactSums
 pub type BestDelay = best.BestDelay
+pub type Echoes = echoes.Echoes
+pub type Echo = echoes.Echo
 pub type ForgettingTime = forgetting.ForgettingTime
 pub type Crossing = forgetting.Crossing
 
@@ -159,6 +162,18 @@ pub fn Correlator.best_delay(self) -> BestDelay {
   }
 
   best.best_delay(@all_points(), @settings)
+}
+
+// Returns each delay at which one stream echoes the other, upright or inverted, or the reason that
+// there's no list. If there's a best delay, it's one of them.
+pub fn Correlator.echoes(self) -> Echoes {
+  points = @all_points()
+  match best.best_delay(points, @settings) {
+    :found(point) => :found(list_echoes(points, point, @settings))
+    :too_weak | :out_of_reach => :found(list_echoes(points, none, @settings))
+    :constant => :constant
+    :too_few_pairs => :too_few_pairs
+  }
 }
 
 // Every delay of every level, in both directions.

@@ -29,7 +29,7 @@ pub fn draws(seed: Int, size: Int) -> List<Int> {
   numbers
 }
 
-fn even_noise(seed: Int, size: Int) -> List<i32> {
+pub fn even_noise(seed: Int, size: Int) -> List<i32> {
   draws(seed, size).map(draw => i32(draw % 2001 - 1000))
 }
 
@@ -57,9 +57,24 @@ pub fn SlowEcho.streams(self, size: Int) -> (List<i32>, List<i32>) {
   (first, second)
 }
 
+// 20,000 pairs of a slow stream and a sum of its echoes. Each path is a gain and a delay.
+pub fn mix(window: Int, paths: [(Int, Int)]) -> (List<i32>, List<i32>) {
+  source = slow(1, 22_000, window)
+  second = List.filled_by(20_000, at => {
+    i32(paths.sum(((gain, delay)) => gain * source[at + 1000 - delay]))
+  })
+
+  (copy source[1000..21_000], second)
+}
+
 expect draws(1, 2) == [48_271, 182_605_794]
 expect even_noise(1, 3) == [-753, -463, 512]
 expect slow(1, 2, window: 16) == [-2232, -2318]
 
 expect SlowEcho { seed: 1, window: 3000, delay: 300, loudness: 50 }.streams(1)
   == ([15_367], [31_018])
+
+test "the two streams of a mix begin with known samples" {
+  (first, second) = mix(4, [(1, 40), (1, 900)])
+  expect first[..2] == [-2206, -750] and second[..2] == [-237, -1677]
+}

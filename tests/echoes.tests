@@ -1,0 +1,80 @@
+import lags { Correlator, Echoes, Settings }
+import ./signals { SlowEcho, even_noise, mix }
+
+const usual = Settings { max_delay: 1000 }
+
+fn fed(streams: (List<i32>, List<i32>), settings: Settings = usual) -> Correlator {
+  var correlator = Correlator.new(settings)
+  for at, first in streams.0 { correlator.add(first, streams.1[at]) }
+  correlator
+}
+
+// Each echo's delay, resolution, pairs, strength and estimate.
+fn entries(answer: Echoes) -> List<Text> {
+  :found(echoes) = answer else panic("there's a list")
+  echoes.map(echo => {
+    point = echo.point
+    strength = (point.strength else panic("an echo has a strength")).to_fixed(2)
+    "{point.delay}, {point.resolution}, {point.pairs}, {strength}, {echo.estimate.to_fixed(2)}"
+  })
+}
+
+test "both of two paths are listed, and the best delay is still the shorter" {
+  correlator = fed(mix(4, [(1, 40), (1, 900)]))
+  expect entries(correlator.echoes()) == ["40, 4, 4990, 0.70, 39.94", "896, 64, 298, 0.71, 897.84"]
+  expect correlator.best_delay() is :found(point) and point.delay == 40
+}
+
+test "an inverted echo is listed, and the best delay is still too weak" {
+  correlator = fed(mix(16, [(-1, 300)]))
+  expect entries(correlator.echoes()) == ["288, 32, 616, -0.78, 297.06"]
+  expect correlator.best_delay() == :too_weak
+}
+
+test "a lower min_strength finds the echo behind crosstalk" {
+  streams = mix(1, [(3, 0), (2, 730)])
+  crosstalk = "0, 1, 20000, 0.83, 0.00"
+  expect entries(fed(streams).echoes()) == [crosstalk]
+  expect entries(fed(streams, Settings { ..usual, min_strength: 0.3 }).echoes())
+    == [crosstalk, "704, 64, 301, 0.34, 729.11"]
+}
+
+test "echoes that are close together are told apart, both ways and with gaps" {
+  (first, second) = mix(1, [(1, -10), (-1, 10), (1, 12)])
+  var correlator = Correlator.new(usual)
+  for at, sample in first {
+    correlator.add(sample, if at % 7 == 0 { none } else { second[at] })
+  }
+
+  expect entries(correlator.echoes())
+    == ["-10, 1, 17134, 0.58, -10.00", "10, 1, 17134, -0.57, 10.00", "12, 1, 17132, 0.58, 11.99"]
+}
+
+test "a flat, noisy top is listed once, as the best delay" {
+  correlator = fed(SlowEcho { seed: 10, window: 1000, delay: 40, loudness: 30 }.streams(5000))
+  expect entries(correlator.echoes()) == ["48, 16, 309, 0.93, 42.40"]
+  expect correlator.echoes() is :found([echo]) and correlator.best_delay() == :found(echo.point)
+}
+
+test "a constant stream and a short one have no list, and two ramps have an empty one" {
+  expect fed((even_noise(1, 1000), List.filled(1000, i32(7)))).echoes() == :constant
+
+  (first, second) = mix(1, [(1, 5)])
+  expect fed((copy first[..each(0, 100)], second)).echoes() == :too_few_pairs
+
+  ramp = List.filled_by(1000, at => i32(at))
+  expect fed((ramp, ramp)).echoes() == :found([])
+  expect fed((ramp, ramp)).best_delay() == :out_of_reach
+}
+
+test "asking for the echoes along the way changes no later answer" {
+  (first, second) = mix(4, [(1, 40), (-1, 90)])
+  var asked = Correlator.new(usual)
+  for at in 0..3000 {
+    asked.add(first[at], second[at])
+    if at % 500 == 0 { _ = asked.echoes() }
+  }
+
+  expect asked.echoes() is :found([_, _])
+  expect asked.echoes() == fed((copy first[..3000], second)).echoes()
+}
