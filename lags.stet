@@ -269,6 +269,17 @@ pub fn Autocorrelator.forgetting_time(self) -> ForgettingTime {
   forgetting.forgetting_time(@all_points(), @settings)
 }
 
+// Returns each delay after 0 at which the stream echoes itself, upright or inverted, or the reason
+// that there's no list.
+pub fn Autocorrelator.echoes(self) -> Echoes {
+  points = @all_points()
+  match forgetting.forgetting_time(points, @settings) {
+    :found(_) | :longer_than(_) => :found(list_echoes(points, none, @settings))
+    :constant => :constant
+    :too_few_pairs => :too_few_pairs
+  }
+}
+
 // Every delay of every level.
 fn Autocorrelator.all_points(self) -> List<Point> {
   claim every point in result {

@@ -1,5 +1,5 @@
-import lags { Correlator, Echoes, Settings }
-import ./signals { SlowEcho, even_noise, mix }
+import lags { Autocorrelator, Correlator, Echoes, Settings }
+import ./signals { SlowEcho, even_noise, mix, slow }
 
 const usual = Settings { max_delay: 1000 }
 
@@ -7,6 +7,12 @@ fn fed(streams: (List<i32>, List<i32>), settings: Settings = usual) -> Correlato
   var correlator = Correlator.new(settings)
   for at, first in streams.0 { correlator.add(first, streams.1[at]) }
   correlator
+}
+
+fn echoes_of_one(samples: [i32], settings: Settings = usual) -> Echoes {
+  var correlator = Autocorrelator.new(settings)
+  for sample in samples { correlator.add(sample) }
+  correlator.echoes()
 }
 
 // Each echo's delay, resolution, pairs, strength and estimate.
@@ -77,4 +83,23 @@ test "asking for the echoes along the way changes no later answer" {
 
   expect asked.echoes() is :found([_, _])
   expect asked.echoes() == fed((copy first[..3000], second)).echoes()
+}
+
+test "one stream lists where it echoes itself, and never delay 0" {
+  expect entries(echoes_of_one(mix(4, [(1, 0), (1, 900)]).1)) == ["896, 64, 298, 0.51, 901.70"]
+  expect echoes_of_one(slow(1, 20_000, window: 16)) == :found([])
+}
+
+test "a stream that repeats has an echo at every half period" {
+  wave = List.filled_by(2000, at => i32(at / 3 % 2))
+  expect echoes_of_one(wave, Settings { max_delay: 12 }) is :found(echoes)
+    and echoes.map(echo => (echo.point.delay, echo.point.strength else 0.0))
+      == [(3, -1.0), (6, 1.0), (9, -1.0), (12, 1.0)]
+}
+
+test "one stream has no list where it has no forgetting time, even if delay 0 has enough pairs" {
+  expect echoes_of_one(List.filled(1000, i32(7))) == :constant
+  expect echoes_of_one(even_noise(1, each(0, 150))) == :too_few_pairs
+  expect echoes_of_one(even_noise(1, 151)) == :found([])
+  expect echoes_of_one(List.filled_by(1000, at => i32(at))) == :found([])
 }
