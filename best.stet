@@ -97,6 +97,8 @@ fn clears_margin(center: Point, points: [Point], settings: Settings) -> Bool {
 
 // Whether a point lets another one stand out, on the side that it's on.
 pub fn is_weaker_by_margin(point: Point, center: Point, settings: Settings) -> Bool {
+  claim result == is_well_below(point, center, settings)
+
   strength = center.strength else return false
   margin = 5.0 * (1.0 - strength * strength) / F64(center.pairs).sqrt()
 
@@ -169,7 +171,7 @@ pub spec fn stands_out(best: Point, points: [Point], settings: Settings) -> Bool
     }
 }
 
-spec fn is_well_below(point: Point, best: Point, settings: Settings) -> Bool {
+pub spec fn is_well_below(point: Point, best: Point, settings: Settings) -> Bool {
   top = best.strength else return false
   low = point.strength else return false
   point.resolution == best.resolution
@@ -199,7 +201,7 @@ spec fn highest(points: [Point], settings: Settings) -> Point? {
   })
 }
 
-spec fn outranks(a: Point, b: Point) -> Bool {
+pub spec fn outranks(a: Point, b: Point) -> Bool {
   mine = a.correlation else return false
   theirs = b.correlation else return true
   if mine != theirs { return mine > theirs }

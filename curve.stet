@@ -54,12 +54,16 @@ pub fn measure(direction: Direction, earlier: Stream, later: Stream) -> List<Poi
   }
 
   claim every level, size in direction.line_sizes() { has_lags(result, level, 0, size) }
+  claim is_spaced(result)
 
   var points = List<Point>()
   for level, tally in direction.tallies {
+    invariant is_spaced(points) and every point in points { point.resolution < 1 << level }
+
     for lag, sums in tally.sums(earlier.lines[level], later.lines[level]) {
       invariant every done in 0..level { has_lags(points, done, 0, direction.line_sizes()[done]) }
       invariant has_lags(points, level, 0, lag)
+      invariant is_spaced(points) and stops_short(points, lag * (1 << level), 1 << level)
 
       spec width = 1 << level
       proof totals_match(
@@ -100,6 +104,7 @@ pub fn sharpest(points: [Point]) -> List<Point> {
 // Returns the points of the other direction, without delay 0, which both directions have.
 pub fn mirrored(points: [Point]) -> List<Point> {
   claim if is_in_order(points) { is_in_order(result.reversed()) }
+  claim if is_spaced(points) { is_spaced(result) }
   claim every point in result {
     point.delay < 0 and any given in points { is_mirror(point, given) }
   }
@@ -175,6 +180,25 @@ fn normalized(shared: Integer, x_variance: Integer, y_variance: Integer) -> Corr
 pub spec fn is_in_order(points: [Point]) -> Bool {
   every later in 0..points.size {
     every earlier in 0..later { points[earlier].delay < points[later].delay }
+  }
+}
+
+// Whether the points of each level are at least a step apart, so that none is there twice.
+pub spec fn is_spaced(points: [Point]) -> Bool {
+  every later in 0..points.size {
+    every earlier in 0..later { are_apart(points[earlier], points[later]) }
+  }
+}
+
+pub spec fn are_apart(a: Point, b: Point) -> Bool {
+  a.resolution != b.resolution or (a.delay - b.delay).abs() >= a.resolution
+}
+
+// Whether every point is on a finer level than this, or at least a step before this delay.
+spec fn stops_short(points: [Point], delay: Int, resolution: Int) -> Bool {
+  every point in points {
+    point.resolution < resolution
+      or (point.resolution == resolution and point.delay + resolution <= delay)
   }
 }
 

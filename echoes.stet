@@ -1,7 +1,7 @@
 // Lists each echo once, though most make a peak on several levels.
 
 import ./best { beats }
-import ./curve { Point }
+import ./curve { Point, is_spaced }
 import ./peaks { Peak, find_peaks, is_inverted, seen_from }
 import ./settings { Settings }
 
@@ -22,6 +22,8 @@ pub data Echo {
 
 // `first` is the best delay, if there is one.
 pub fn list_echoes(points: [Point], first: Point?, settings: Settings) -> List<Echo> {
+  proved require is_spaced(points)
+
   var in_turn = find_peaks(points, settings)
   in_turn.sort_with((a, b) => goes_before(a.point, b.point, first))
 

@@ -6,7 +6,7 @@
 pub module
 
 import ./best { is_best_delay, is_local_best, stands_out }
-import ./curve { has_both_ways, has_lags, is_in_order, measure, mirrored, sharpest }
+import ./curve { has_both_ways, has_lags, is_in_order, is_spaced, measure, mirrored, sharpest }
 import ./direct { is_constant, pair_count, pairs_at, product_sum }
 import ./direction { Direction }
 import ./echoes { list_echoes }
@@ -180,6 +180,7 @@ pub fn Correlator.echoes(self) -> Echoes {
 fn Correlator.all_points(self) -> List<Point> {
   claim every point in result { is_measured(point, @first.history, @second.history) }
   claim every level, size in @first.line_sizes() { has_lags(result, level, 1 - size, size) }
+  claim is_spaced(result)
 
   behind = measure(@backward, @second, @first)
   ahead = measure(@forward, @first, @second)
@@ -287,6 +288,7 @@ fn Autocorrelator.all_points(self) -> List<Point> {
   }
 
   claim every level, size in @samples.line_sizes() { has_lags(result, level, 0, size) }
+  claim is_spaced(result)
 
   measure(@direction, @samples, @samples)
 }

@@ -1,7 +1,7 @@
 // Finds the peaks of every level, upright and inverted, by the tests that a best delay has to pass.
 
-import ./best { is_peak, is_weaker_by_margin, qualifies }
-import ./curve { Point }
+import ./best { is_convincing, is_peak, is_weaker_by_margin, is_well_below, qualifies }
+import ./curve { Correlation, Point, is_reliable, is_spaced }
 import ./settings { Settings }
 
 pub data Peak {
@@ -15,23 +15,77 @@ pub data Peak {
 
 // The points can be of any level, and in any order.
 pub fn find_peaks(points: [Point], settings: Settings) -> List<Peak> {
-  var peaks = List<Peak>()
-  for _, unordered in points.group_by(point => point.resolution) {
-    level = unordered.sorted_by(point => point.delay)
-    for at in 1..level.size - 1 {
-      if peak_at(level, at, settings) is some(peak) { peaks.push(peak) }
+  proved require is_spaced(points)
+  claim every peak in result { is_found(peak, points, settings) }
+  claim every point in points {
+    if is_echo(point, points, settings) {
+      any peak in result { identical(peak.point, point) }
     }
+  }
+
+  resolutions = Set.of(points.map(point => Int(point.resolution))).keys()
+  var peaks = List<Peak>()
+  for at, resolution in resolutions {
+    invariant every point in points {
+      if resolutions[..at].has(point.resolution) and is_echo(point, points, settings) {
+        any peak in peaks { identical(peak.point, point) }
+      }
+    }
+
+    peaks.append(peaks_of_level(resolution, points, settings))
   }
 
   peaks
 }
 
+fn peaks_of_level(resolution: Int, points: [Point], settings: Settings) -> List<Peak> {
+  proved require is_spaced(points)
+  claim every peak in result { is_found(peak, points, settings) }
+  claim every point in points {
+    if point.resolution == resolution and is_echo(point, points, settings) {
+      any peak in result { identical(peak.point, point) }
+    }
+  }
+
+  level = points_of_level(resolution, points)
+  var peaks = List<Peak>()
+  for at in 0..level.size {
+    invariant every peak in peaks { is_found(peak, points, settings) }
+    invariant every point in level[..at] {
+      if is_echo(point, points, settings) {
+        any peak in peaks { identical(peak.point, point) }
+      }
+    }
+
+    proof echo_on_level(level[at], level, points, settings)
+    peak = peak_at(level, at, settings) else continue
+    proof found_on_level(peak, level, points, settings)
+    peaks.push(peak)
+  }
+
+  peaks
+}
+
+fn points_of_level(resolution: Int, points: [Point]) -> List<Point> {
+  proved require is_spaced(points)
+  claim is_level(result) and is_level_of(result, resolution, points)
+
+  points.filter(point => point.resolution == resolution).sorted_by(point => point.delay)
+}
+
 // A level can be long, so this only looks as far along it as it has to.
 fn peak_at(level: [Point], at: Int, settings: Settings) -> Peak? {
+  require 0 <= at < level.size
+  proved require is_level(level)
+  claim (result is not none) == is_echo(level[at], level, settings)
+  claim if result is some(peak) {
+    identical(peak.point, level[at]) and is_found(peak, level, settings)
+  }
+
   point = level[at]
-  earlier = seen_from(point, level[at - 1])
+  earlier = seen_from(point, try level.get(at - 1))
   center = seen_from(point, point)
-  later = seen_from(point, level[at + 1])
+  later = seen_from(point, try level.get(at + 1))
   if not (qualifies(center, settings) and is_peak(center, [earlier, later], settings)) {
     return none
   }
@@ -53,6 +107,8 @@ pub fn is_inverted(point: Point) -> Bool { point.strength is some(strength) and 
 // Turns a point's signs if the peak is inverted, so that every peak can be judged as an upright
 // one.
 pub fn seen_from(peak: Point, point: Point) -> Point {
+  claim identical(result, turned_for(peak, point))
+
   if not is_inverted(peak) { return point }
   Point {
     ..point,
@@ -72,4 +128,118 @@ fn estimate_between(earlier: Point, center: Point, later: Point) -> F64 {
 
 fn height(point: Point) -> F64 {
   point.correlation else panic("a peak and its neighbors have correlations")
+}
+
+// Whether a point is a peak, upright or inverted. These rules share nothing with the code above.
+pub spec fn is_echo(peak: Point, points: [Point], settings: Settings) -> Bool {
+  opaque
+
+  is_convincing(turned_for(peak, peak), settings)
+    and (any point in points { is_low_neighbor(point, peak, -1, settings) })
+    and (any point in points { is_low_neighbor(point, peak, 1, settings) })
+    and (any point in points { point.delay < peak.delay and sets_off(point, peak, settings) })
+    and any point in points { point.delay > peak.delay and sets_off(point, peak, settings) }
+}
+
+spec fn is_low_neighbor(point: Point, peak: Point, side: Int, settings: Settings) -> Bool {
+  is_neighbor(point, peak, side)
+    and is_reliable(point, settings)
+    and height_for(peak, point) <= height_for(peak, peak)
+}
+
+spec fn is_neighbor(point: Point, peak: Point, side: Int) -> Bool {
+  point.resolution == peak.resolution and point.delay == peak.delay + side * peak.resolution
+}
+
+// Whether a point lets a peak stand out.
+pub spec fn sets_off(point: Point, peak: Point, settings: Settings) -> Bool {
+  is_well_below(turned_for(peak, point), turned_for(peak, peak), settings)
+}
+
+pub spec fn is_upright(point: Point) -> Bool { (point.strength else 0.0) >= 0.0 }
+
+pub spec fn turned_for(peak: Point, point: Point) -> Point {
+  if is_upright(peak) { return point }
+  Point { ..point, correlation: negated(point.correlation), strength: negated(point.strength) }
+}
+
+spec fn negated(value: Correlation?) -> Correlation? { -(try value) }
+
+spec fn height_for(peak: Point, point: Point) -> F64 {
+  turned_for(peak, point).correlation else 0.0
+}
+
+pub spec fn is_estimate(estimate: F64, peak: Point, points: [Point]) -> Bool {
+  any earlier in points {
+    is_neighbor(earlier, peak, -1) and any later in points {
+      is_neighbor(later, peak, 1) and identical(estimate, estimate_for(peak, earlier, later))
+    }
+  }
+}
+
+spec fn estimate_for(peak: Point, before: Point, after: Point) -> F64 {
+  own = height_for(peak, peak)
+  earlier = height_for(peak, before)
+  later = height_for(peak, after)
+  if earlier == own and later == own { return F64(peak.delay) }
+  F64(peak.delay) + F64(peak.resolution) * (later - earlier) / (2.0 * (own - min(earlier, later)))
+}
+
+// Whether this is one of the points' peaks, with the right estimate and span.
+pub spec fn is_found(peak: Peak, points: [Point], settings: Settings) -> Bool {
+  opaque
+
+  (any point in points { identical(point, peak.point) })
+    and is_echo(peak.point, points, settings)
+    and is_estimate(peak.estimate, peak.point, points)
+    and has_span(peak, points, settings)
+}
+
+pub spec fn has_span(peak: Peak, points: [Point], settings: Settings) -> Bool {
+  peak.after < peak.point.delay < peak.before
+    and (any point in points {
+      point.delay == peak.after and sets_off(point, peak.point, settings)
+    })
+    and (any point in points {
+      point.delay == peak.before and sets_off(point, peak.point, settings)
+    })
+    and every point in points {
+      if peak.after < point.delay < peak.before and point.delay != peak.point.delay {
+        not sets_off(point, peak.point, settings)
+      }
+    }
+}
+
+// Whether the points are all of one level, in order, and at least a step apart.
+spec fn is_level(points: [Point]) -> Bool {
+  every later in 0..points.size {
+    every earlier in 0..later {
+      points[earlier].resolution == points[later].resolution
+        and points[earlier].delay + points[earlier].resolution <= points[later].delay
+    }
+  }
+}
+
+spec fn is_level_of(level: [Point], resolution: Int, points: [Point]) -> Bool {
+  (every kept in level {
+    kept.resolution == resolution and any point in points { identical(point, kept) }
+  })
+    and every point in points {
+      if point.resolution == resolution {
+        any kept in level { identical(point, kept) }
+      }
+    }
+}
+
+// A peak depends only on its own level.
+proof fn echo_on_level(peak: Point, level: [Point], points: [Point], settings: Settings) {
+  require is_level_of(level, peak.resolution, points)
+  claim is_echo(peak, level, settings) == is_echo(peak, points, settings)
+}
+
+proof fn found_on_level(peak: Peak, level: [Point], points: [Point], settings: Settings) {
+  require is_level_of(level, peak.point.resolution, points), is_found(peak, level, settings)
+  claim is_found(peak, points, settings)
+
+  echo_on_level(peak.point, level, points, settings)
 }
