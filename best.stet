@@ -228,7 +228,7 @@ spec fn settled(start: Point, points: [Point], settings: Settings) -> Point? {
   settled(try highest(nearby, settings), points, settings)
 }
 
-spec fn is_surrounded(center: Point, points: [Point], settings: Settings) -> Bool {
+pub spec fn is_surrounded(center: Point, points: [Point], settings: Settings) -> Bool {
   has_reliable(center.delay - center.resolution, center.resolution, points, settings)
     and has_reliable(center.delay + center.resolution, center.resolution, points, settings)
 }

@@ -1,8 +1,13 @@
 // Lists each echo once, though most make a peak on several levels.
 
-import ./best { beats }
+part proofs/echoes
+
+import ./best { beats, is_convincing, is_local_best, is_surrounded, outranks, stands_out }
 import ./curve { Point, is_spaced }
-import ./peaks { Peak, find_peaks, is_inverted, seen_from }
+import ./peaks {
+  Peak, find_peaks, is_echo, is_estimate, is_found, is_inverted, is_upright, seen_from, sets_off,
+  turned_for,
+}
 import ./settings { Settings }
 
 pub type Echoes =
@@ -23,24 +28,148 @@ pub data Echo {
 // `first` is the best delay, if there is one.
 pub fn list_echoes(points: [Point], first: Point?, settings: Settings) -> List<Echo> {
   proved require is_spaced(points)
-
-  var in_turn = find_peaks(points, settings)
-  in_turn.sort_with((a, b) => goes_before(a.point, b.point, first))
-
-  var listed = List<Peak>()
-  for peak in in_turn {
-    if not listed.any(other => is_same_echo(peak, other)) { listed.push(peak) }
+  claim is_echo_list(result, points, first, settings)
+  claim every echo in result { is_strong(echo.point, settings) } by {
+    echo_is_strong(echo.point, points, settings)
   }
 
-  listed.sort_by(peak => (peak.point.delay, peak.point.resolution))
-  listed.map(peak => Echo { point: peak.point, estimate: peak.estimate })
+  claim if first is some(best) and is_upright_peak(best, points, settings) {
+    any echo in result { identical(echo.point, best) }
+  } by {
+    first_is_listed(result, points, first, settings)
+  }
+
+  in_turn = peaks_in_turn(points, first, settings)
+  kept = without_repeats(in_turn)
+  proof none_left_out(kept, in_turn, points, first, settings)
+  ordered = kept.sorted_by(peak => (peak.point.delay, peak.point.resolution))
+  list = ordered.map(peak => Echo { point: peak.point, estimate: peak.estimate })
+  prove every peak in ordered { is_found(peak, points, settings) }
+  prove are_distinct(ordered)
+  prove covers(ordered, points, first, settings)
+  proof as_echoes(list, ordered, points, first, settings)
+  list
+}
+
+fn peaks_in_turn(points: [Point], first: Point?, settings: Settings) -> List<Peak> {
+  proved require is_spaced(points)
+  claim are_in_turn(result, points, first, settings)
+
+  var peaks = find_peaks(points, settings)
+  prove every peak in peaks { peak.point.correlation is not none }
+  peaks.sort_with((a, b) => goes_before(a.point, b.point, first))
+  peaks
+}
+
+// Keeps each peak, unless it's the same echo as one that's already kept.
+fn without_repeats(peaks: [Peak]) -> List<Peak> {
+  claim are_distinct(result) and stands_for(result, peaks)
+
+  var kept = List<Peak>()
+  for peak in peaks {
+    if not kept.any(other => is_same_echo(peak, other)) { kept.push(peak) }
+  }
+
+  kept
 }
 
 fn goes_before(a: Point, b: Point, first: Point?) -> Bool {
+  claim if a.correlation is not none and b.correlation is not none {
+    result == has_earlier_turn(a, b, first)
+  }
+
   b != first and (a == first or beats(seen_from(a, a), seen_from(b, b)))
 }
 
 fn is_same_echo(a: Peak, b: Peak) -> Bool {
   is_inverted(a.point) == is_inverted(b.point)
     and (a.after < b.point.delay < a.before or b.after < a.point.delay < b.before)
+}
+
+// The whole rule. It shares nothing with the code above.
+pub spec fn is_echo_list(list: [Echo], points: [Point], first: Point?, settings: Settings) -> Bool {
+  are_all_peaks(list, points, settings)
+    and has_no_repeat(list, points, settings)
+    and leaves_none_out(list, points, first, settings)
+    and is_by_delay(list)
+}
+
+pub spec fn are_all_peaks(list: [Echo], points: [Point], settings: Settings) -> Bool {
+  every echo in list {
+    (any point in points { identical(point, echo.point) })
+      and is_echo(echo.point, points, settings)
+      and is_estimate(echo.estimate, echo.point, points)
+  }
+}
+
+pub spec fn has_no_repeat(list: [Echo], points: [Point], settings: Settings) -> Bool {
+  every later in 0..list.size {
+    every earlier in 0..later {
+      not are_one_echo(list[later].point, list[earlier].point, points, settings)
+    }
+  }
+}
+
+// Whether every peak is listed, or is the same echo as a listed one whose turn came first.
+pub spec fn leaves_none_out(
+  list: [Echo],
+  points: [Point],
+  first: Point?,
+  settings: Settings,
+) -> Bool {
+  every peak in points {
+    if is_echo(peak, points, settings) {
+      any echo in list {
+        are_one_echo(peak, echo.point, points, settings)
+          and not has_earlier_turn(peak, echo.point, first)
+      }
+    }
+  }
+}
+
+pub spec fn is_by_delay(list: [Echo]) -> Bool {
+  every later in 0..list.size {
+    every earlier in 0..later {
+      a = list[earlier].point
+      b = list[later].point
+      a.delay < b.delay or (a.delay == b.delay and a.resolution <= b.resolution)
+    }
+  }
+}
+
+spec fn has_earlier_turn(a: Point, b: Point, first: Point?) -> Bool {
+  if b == first { return false }
+  a == first or outranks(turned_for(a, a), turned_for(b, b))
+}
+
+spec fn are_one_echo(a: Point, b: Point, points: [Point], settings: Settings) -> Bool {
+  opaque
+
+  is_upright(a) == is_upright(b)
+    and (spans(a, b.delay, points, settings) or spans(b, a.delay, points, settings))
+}
+
+// Whether the way from a peak to a delay meets no point that lets the peak stand out.
+spec fn spans(peak: Point, delay: Int, points: [Point], settings: Settings) -> Bool {
+  every point in points {
+    if peak.delay < point.delay <= delay or delay <= point.delay < peak.delay {
+      not sets_off(point, peak, settings)
+    }
+  }
+}
+
+// Whether a point has enough pairs and clears the threshold, whichever its sign.
+pub spec fn is_strong(point: Point, settings: Settings) -> Bool {
+  point.pairs >= settings.min_pairs
+    and point.strength is some(strength)
+    and strength.abs() >= settings.min_strength
+}
+
+// What `best_delay` claims of the point that it names.
+spec fn is_upright_peak(best: Point, points: [Point], settings: Settings) -> Bool {
+  (any point in points { identical(point, best) })
+    and is_convincing(best, settings)
+    and is_surrounded(best, points, settings)
+    and is_local_best(best, points, settings)
+    and stands_out(best, points, settings)
 }

@@ -9,7 +9,7 @@ import ./best { is_best_delay, is_local_best, stands_out }
 import ./curve { has_both_ways, has_lags, is_in_order, is_spaced, measure, mirrored, sharpest }
 import ./direct { is_constant, pair_count, pairs_at, product_sum }
 import ./direction { Direction }
-import ./echoes { list_echoes }
+import ./echoes { is_echo_list, is_strong, list_echoes }
 import ./forgetting { is_forgetting_time, passes_over_none }
 import ./measured { is_measured }
 import ./proofs/constant { constant_is_undefined }
@@ -167,6 +167,30 @@ pub fn Correlator.best_delay(self) -> BestDelay {
 // Returns each delay at which one stream echoes the other, upright or inverted, or the reason that
 // there's no list. If there's a best delay, it's one of them.
 pub fn Correlator.echoes(self) -> Echoes {
+  claim match @best_delay() {
+    :found(point) => result is :found(list) and is_echo_list(list, @all_points(), point, @settings)
+    :too_weak | :out_of_reach =>
+      result is :found(list) and is_echo_list(list, @all_points(), none, @settings)
+    :constant => result is :constant
+    :too_few_pairs => result is :too_few_pairs
+  }
+
+  claim if @best_delay() is :found(point) {
+    result is :found(list) and any echo in list { identical(echo.point, point) }
+  }
+
+  claim if result is :found(list) {
+    every echo in list {
+      is_measured(echo.point, @first.history, @second.history) and is_strong(echo.point, @settings)
+    }
+  }
+
+  claim if is_constant(@first.history) or is_constant(@second.history) {
+    result is :constant | :too_few_pairs
+  } by {
+    constant_is_undefined(@all_points(), @first.history, @second.history)
+  }
+
   points = @all_points()
   match best.best_delay(points, @settings) {
     :found(point) => :found(list_echoes(points, point, @settings))
@@ -273,6 +297,25 @@ pub fn Autocorrelator.forgetting_time(self) -> ForgettingTime {
 // Returns each delay after 0 at which the stream echoes itself, upright or inverted, or the reason
 // that there's no list.
 pub fn Autocorrelator.echoes(self) -> Echoes {
+  claim match @forgetting_time() {
+    :found(_) | :longer_than(_) =>
+      result is :found(list) and is_echo_list(list, @all_points(), none, @settings)
+    :constant => result is :constant
+    :too_few_pairs => result is :too_few_pairs
+  }
+
+  claim if result is :found(list) {
+    every echo in list {
+      echo.point.delay > 0
+        and is_measured(echo.point, @samples.history, @samples.history)
+        and is_strong(echo.point, @settings)
+    }
+  }
+
+  claim if is_constant(@samples.history) { result is :constant | :too_few_pairs } by {
+    constant_is_undefined(@all_points(), @samples.history, @samples.history)
+  }
+
   points = @all_points()
   match forgetting.forgetting_time(points, @settings) {
     :found(_) | :longer_than(_) => :found(list_echoes(points, none, @settings))
