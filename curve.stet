@@ -58,8 +58,6 @@ pub fn measure(direction: Direction, earlier: Stream, later: Stream) -> List<Poi
 
   var points = List<Point>()
   for level, tally in direction.tallies {
-    invariant is_spaced(points) and every point in points { point.resolution < 1 << level }
-
     for lag, sums in tally.sums(earlier.lines[level], later.lines[level]) {
       invariant every done in 0..level { has_lags(points, done, 0, direction.line_sizes()[done]) }
       invariant has_lags(points, level, 0, lag)

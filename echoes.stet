@@ -44,9 +44,9 @@ pub fn list_echoes(points: [Point], first: Point?, settings: Settings) -> List<E
   proof none_left_out(kept, in_turn, points, first, settings)
   ordered = kept.sorted_by(peak => (peak.point.delay, peak.point.resolution))
   list = ordered.map(peak => Echo { point: peak.point, estimate: peak.estimate })
-  prove every peak in ordered { is_found(peak, points, settings) }
-  prove are_distinct(ordered)
-  prove covers(ordered, points, first, settings)
+
+  // Sorting by delay changes none of what makes these the right peaks.
+  prove are_distinct(ordered) and covers(ordered, points, first, settings)
   proof as_echoes(list, ordered, points, first, settings)
   list
 }

@@ -187,8 +187,6 @@ pub fn Correlator.echoes(self) -> Echoes {
 
   claim if is_constant(@first.history) or is_constant(@second.history) {
     result is :constant | :too_few_pairs
-  } by {
-    constant_is_undefined(@all_points(), @first.history, @second.history)
   }
 
   points = @all_points()
@@ -312,9 +310,7 @@ pub fn Autocorrelator.echoes(self) -> Echoes {
     }
   }
 
-  claim if is_constant(@samples.history) { result is :constant | :too_few_pairs } by {
-    constant_is_undefined(@all_points(), @samples.history, @samples.history)
-  }
+  claim if is_constant(@samples.history) { result is :constant | :too_few_pairs }
 
   points = @all_points()
   match forgetting.forgetting_time(points, @settings) {

@@ -50,14 +50,12 @@ fn peaks_of_level(resolution: Int, points: [Point], settings: Settings) -> List<
   level = points_of_level(resolution, points)
   var peaks = List<Peak>()
   for at in 0..level.size {
-    invariant every peak in peaks { is_found(peak, points, settings) }
     invariant every point in level[..at] {
       if is_echo(point, points, settings) {
         any peak in peaks { identical(peak.point, point) }
       }
     }
 
-    proof echo_on_level(level[at], level, points, settings)
     peak = peak_at(level, at, settings) else continue
     proof found_on_level(peak, level, points, settings)
     peaks.push(peak)

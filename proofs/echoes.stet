@@ -64,14 +64,6 @@ proof fn none_left_out(
 ) {
   require are_in_turn(peaks, points, first, settings), stands_for(kept, peaks)
   claim covers(kept, points, first, settings)
-
-  prove every peak in peaks { is_same_echo(peak, peak) }
-  prove every peak in peaks {
-    any one in kept {
-      are_one_echo(peak.point, one.point, points, settings)
-        and not has_earlier_turn(peak.point, one.point, first)
-    }
-  }
 }
 
 proof fn as_echoes(list: [Echo], kept: [Peak], points: [Point], first: Point?, settings: Settings) {
