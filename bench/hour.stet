@@ -27,6 +27,13 @@ fn find_echo(delay: Int, samples: Int) {
   if (best.delay - delay).abs() >= best.resolution or best.resolution > max(delay / 8, 1) {
     fail NotFound { delay }
   }
+
+  // It's the only echo, and its estimate is much nearer than its resolution.
+  :found([only]) = correlator.echoes() else fail NotFound { delay }
+  Console.print("estimated it at {only.estimate.to_fixed(1)}")
+  if only.point != best or (only.estimate - F64(delay)).abs() > F64(best.resolution) / 10.0 {
+    fail NotFound { delay }
+  }
 }
 
 fn main() {
