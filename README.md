@@ -1,5 +1,5 @@
 # lags
-A multiple-tau correlator, as a Stet package. It measures how a stream echoes itself or another, across short and very long delays, in logarithmic memory. Give it samples as they arrive, and ask at any time for a correlation curve, the delay at which two streams agree best, or the time that one stream takes to forget its past.
+A multiple-tau correlator, as a Stet package. It measures how a stream echoes itself or another, across short and very long delays, in logarithmic memory. Give it samples as they arrive, and ask at any time for a correlation curve, the delay at which two streams agree best, a list of every echo, or the time that one stream takes to forget its past.
 
 Add it to a program with `stet add DIR scope/lags`, where DIR is this folder and the scope is yours to choose.
 
@@ -29,6 +29,41 @@ fn main() {
 
 That prints `288 samples, give or take 32`. demo/main.stet draws a curve and finds a forgetting time too. Build it with `stet build demo/main.stet -o tmp/demo`, and run `tmp/demo`.
 
+A signal can arrive by several paths, and `echoes` lists them all. Here it comes after 5 samples, and again, inverted, after 730.
+
+```stet
+import random
+import scope/lags { Correlator, Settings }
+
+fn main() {
+  var rng = random.new(1)
+  signal = List.filled_by(20_000, _ => i32(rng.between(-1000, 1000)))
+
+  var correlator = Correlator.new(Settings { max_delay: 1000, min_strength: 0.3 })
+  for now in 730..signal.size {
+    correlator.add(signal[now], signal[now - 5] - signal[now - 730])
+  }
+
+  match correlator.echoes() {
+    :found(echoes) => {
+      for echo in echoes {
+        kind = if echo.point.strength is some(strength) and strength < 0.0 {
+          "inverted"
+        } else {
+          "upright"
+        }
+
+        Console.print("{kind} at {echo.point.delay}, estimated at {echo.estimate.to_fixed(0)}")
+      }
+    }
+    :constant => Console.print("a stream never changes")
+    :too_few_pairs => Console.print("not enough samples yet")
+  }
+}
+```
+
+That prints `upright at 5, estimated at 5` and `inverted at 704, estimated at 729`.
+
 ## Calls
 Samples are 32-bit whole numbers, taken at a steady rate. Scale fractions first, and pass `none` for a sample that's missing. Delays are counted in samples, and a positive one means that the second stream follows the first.
 
@@ -39,14 +74,15 @@ Samples are 32-bit whole numbers, taken at a steady rate. Scale fractions first,
 | `curve()` | `curve()` | Returns a `Point` for each delay, in order: both ways for two streams, and from 0 for one. |
 | `exact_sums(delay)` | `exact_sums(delay)` | Returns the whole-number `pairs` and `products`, or none beyond the finest level. |
 | `best_delay()` | | Returns `:found(point)`, or the reason that no delay can be named. |
+| `echoes()` | `echoes()` | Returns `:found(list)`, with an `Echo` for each path in order of delay, or else `:constant` or `:too_few_pairs`. The list may be empty. |
 | | `forgetting_time()` | Returns `:found(crossing)`, whose `time` is where the correlation first falls to 1/e, or else `:longer_than(delay)`, `:constant` or `:too_few_pairs`. |
 
 | Setting | Default | What it means |
 |-|-|-|
 | `max_delay` | | The longest delay to look for, from 1 to 2^32. The curve goes a step past it. |
 | `delays_per_level` | 16 | At least 4. Delays below this can be named exactly, and longer ones to about 2 parts in this many. Time and memory grow with it. |
-| `min_pairs` | 150 | The fewest pairs that a best delay or a forgetting time may rest on. At least 2. |
-| `min_strength` | 0.4 | The least strength that a best delay may have, from 0 to 1. |
+| `min_pairs` | 150 | The fewest pairs that a best delay, an echo or a forgetting time may rest on. At least 2. |
+| `min_strength` | 0.4 | The least strength that a best delay or an echo may have, from 0 to 1. For an inverted echo, the sign is ignored. |
 
 ## Reading a point
 The finest level pairs single samples. Each level above it pairs averages of blocks that are twice as long, and so reaches twice as far.
@@ -67,13 +103,29 @@ It also has to stand out. A point's margin is 5 × (1 − `strength`²) / √`pa
 
 The forgetting time rests on every level too. Each delay after 0 is judged by the finest point at exactly that delay, of any level, that has `min_pairs` pairs and a correlation. A delay with no such point is passed over. With no gaps, those points are the curve's own.
 
+## Reading an echo
+Any point of any level is a peak if it passes what a best delay must: `min_pairs`, `min_strength`, two neighbors that are no higher, and standing out on both sides. A point with a negative strength is judged with every sign turned, and such a peak is inverted. One stream has only the delays from 0 up, so 0 is never its echo.
+
+Most echoes make a peak on several levels, and each is listed once: by the best delay if that's one of them, or else by the peak whose `correlation` is farthest from 0. NOTES.md says when two peaks are the same echo.
+
+| Field | What it is |
+|-|-|
+| `point` | The peak, with its true signs, so an inverted echo's `correlation` and `strength` are negative. |
+| `estimate` | Its delay between the steps, from how its neighbors' correlations compare. It's never more than half a `resolution` from the point's `delay`. |
+
+The answer is `:constant` or `:too_few_pairs` where the best delay is, or for one stream, where the forgetting time is.
+
 ## Limits
 - **Long delays need long streams.** With the defaults, a delay can be named once the streams are 10 to 20 times as long as it is.
 - **`:out_of_reach` can mean that the curve is too flat,** and not only that the delay is too long. A longer `max_delay` gives the curve more room to fall.
 - **Few pairs make the margin wide.** At a strength of 0.5, it's 0.04 for 10,000 pairs, 0.31 for 150 and 0.84 for 20. So with a low `min_pairs`, a real echo may not stand out.
-- **The thresholds and the margin aren't a test of significance.** Unrelated streams that drift slowly can agree by chance, unless they're many times longer than their forgetting times. A trend counts as memory too. If in doubt, pass each sample's difference from the one before.
+- **The thresholds and the margin aren't a test of significance.** Unrelated streams that drift slowly can agree by chance, unless they're many times longer than their forgetting times. A trend counts as memory too. If in doubt, pass each sample's difference from the one before. That has a cost: in a stream that doesn't drift, it can hide a long echo.
 - **`resolution` isn't an error bar.** The best delay is where the measured curve is highest. If noisy streams drift slowly, its top is nearly flat, and noise can put that several steps from the true delay, even though it stands out. Look at the curve.
-- **A short echo can beat a stronger, longer one,** since a sharp echo at a long delay is faint in `correlation`. To find the strongest, raise `min_strength`.
+- **A short echo can beat a stronger, longer one,** since a sharp echo at a long delay is faint in `correlation`. To find the strongest, raise `min_strength`, or compare the strengths that `echoes` lists.
+- **Several echoes share the strength,** so finding them all can take a lower `min_strength`, which lets in more chance peaks.
+- **Echoes within a step or two of each other can merge, or cancel.** The steps are longer at long delays.
+- **A stream that repeats or rings can have an echo at every half period,** inverted and upright by turns.
+- **An echo's `estimate` is no error bar.** It only places the top of the measured curve between its steps, and noise can move that top.
 - **A forgetting `time` is no finer than the points that it rests on.** If few samples are present, those are coarse ones, so `after` and `by` are far apart, and each blends the delays around it.
 - **If your stream has only every kth sample, pass just those samples,** and multiply the time by k. With `none` between them, a coarse point can put the time too early, or too late, since its pairs of samples aren't at its own delay.
 - **A burst outweighs a sparse record.** At the delays that fit inside it, a stretch with every sample counts almost as if it were the whole record. If it's short, those delays have too few pairs, or agree by chance. Thin it to the usual rate.
@@ -85,9 +137,11 @@ With that `max_delay`, an hour of paired samples took 1.3 s, in under 1 MB (benc
 These hold for any samples, gaps and settings, in every call that returns.
 - **Exact sums.** At the finest level, the product sums and pair counts equal a direct calculation over all the samples so far (direct.stet), with the missing ones left out pair by pair. That holds for one stream or two, at every delay that the level has.
 - **Points.** At every level, a point's `pairs`, and the whole-number covariance and variances behind its `correlation` and `strength`, equal a direct calculation over the blocks' averages and weights (measured.stet). At the finest level, `pairs` is the count that `exact_sums` gives. A point has no correlation exactly when a variance is 0. A curve's points are in order of delay.
-- **Constant streams.** If a stream's samples are all equal, no point has a correlation or a strength, and no best delay or forgetting time is given.
+- **Constant streams.** If a stream's samples are all equal, no point has a correlation or a strength, and no best delay, list of echoes or forgetting time is given.
 - **The range.** Before it's rounded to a float, each correlation and strength is between -1 and 1.
 - **The best delay** is one of those points, with at least `min_pairs` pairs and `min_strength` strength. Both of its neighbors have `min_pairs` pairs, and neither has a higher correlation. It stands out on both sides by its margin, as worked out in floats. It's chosen from every delay of every level, by exactly the rules above and in NOTES.md, including ties, neighbors, the margin and each reason for naming none. If it takes the place of a higher point, it's less than twice its own resolution away from that one.
+- **Every echo** is one of those points, with at least `min_pairs` pairs, and `min_strength` strength either way. With its signs turned if it's inverted, it has two neighbors that are no higher, and stands out on both sides. Its `estimate` is the formula in NOTES.md, in floats. For one stream, its delay is above 0.
+- **The list of echoes** has no echo twice, and leaves none out: every peak of every level is listed, or is the same echo as a listed one whose turn came first. It's in order of delay, and the finer first. If there's a best delay, that very point is in it. There's a list exactly when the best delay, or one stream's forgetting time, is neither `:constant` nor `:too_few_pairs`, and otherwise the reason is the same.
 - **The forgetting time** never passes over a delay at which some level has `min_pairs` pairs and a correlation, and judges each by the finest such point. It's found exactly when one of those has fallen to 1/e. `by` is the first that has, `after` is the judged delay before it (or else 0), and `time` is the straight-line formula between them, in floats. If there's no crossing, `longer_than` gives the last judged delay.
 - **Memory.** The levels reach a step past `max_delay`. There are at most 1 + log2(`max_delay`) of them, each of at most `delays_per_level` + 1 delays in each direction, and `add` allocates no memory.
 - **`add`** takes at least 2^33 samples, and changes nothing when it fails.
@@ -101,6 +155,7 @@ The rest is only tested:
 - Which delays `curve` returns, and that each comes from the finest level that reaches it.
 - That a stream with no gaps has the forgetting time that its curve alone gives.
 - That rounding never puts a forgetting `time` outside its crossing.
+- That an echo's `estimate` is within half a step of its delay.
 - That gaps don't give white noise a delay that it doesn't have.
 - That known echoes are found, from a millisecond to an hour, and that known memories are measured.
 - The default settings, and exactly where `Full` begins.

@@ -19,9 +19,9 @@ pub data Settings {
   delays_per_level: DelaysPerLevel = 16,
   // No conclusion rests on a delay with fewer pairs than this.
   min_pairs: MinPairs = 150,
-  // The least strength that a best delay may have. The default is below 0.5, which is what a sharp
-  // echo gives each of two points when it falls halfway between them. Over 150 pairs, it's still
-  // nearly five standard deviations of what unrelated white noise shows.
+  // The least strength that a best delay or an echo may have. The default is below 0.5, which is
+  // what a sharp echo gives each of two points when it falls halfway between them. Over 150 pairs,
+  // it's still nearly five standard deviations of what unrelated white noise shows.
   min_strength: MinStrength = 0.4,
 }
 
