@@ -114,6 +114,15 @@ pub fn mirrored(points: [Point]) -> List<Point> {
   points.filter(point => point.delay > 0).map(point => Point { ..point, delay: -point.delay })
 }
 
+// Returns the mean squared distance of a stream's samples from their mean, or 0 if it has none.
+pub fn variance_of(samples: Stream) -> F64 {
+  all = samples.lines[0].total
+  scaled = variance_of_samples(all)
+  if scaled.is_zero() { return 0.0 }
+  scaled.divide_to_float(Integer.from_int(all.weight).mul_int(all.weight))
+    else panic("a stream that varies has samples, and a variance below 2^62")
+}
+
 fn point_at(lag: Int, resolution: Resolution, sums: PairSums) -> Point {
   proved require is_bounded(sums.exact())
   claim result.delay == lag * resolution and result.resolution == resolution

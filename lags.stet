@@ -6,13 +6,16 @@
 pub module
 
 import ./best { is_best_delay, is_local_best, stands_out }
-import ./curve { has_both_ways, has_lags, is_in_order, is_spaced, measure, mirrored, sharpest }
+import ./curve {
+  has_both_ways, has_lags, is_in_order, is_spaced, measure, mirrored, sharpest, variance_of,
+}
 import ./direct { is_constant, pair_count, pairs_at, product_sum }
 import ./direction { Direction }
 import ./echoes { is_echo_list, is_strong, list_echoes }
 import ./forgetting { is_forgetting_time, passes_over_none }
 import ./measured { is_measured }
 import ./proofs/constant { constant_is_undefined }
+import ./sensor { corrected, signal_share }
 import ./settings
 import ./stream { Stream }
 import ./tally
@@ -32,6 +35,8 @@ pub type Echoes = echoes.Echoes
 pub type Echo = echoes.Echo
 pub type ForgettingTime = forgetting.ForgettingTime
 pub type Crossing = forgetting.Crossing
+pub type Noise = sensor.Noise
+pub type Corrected<Answer> = sensor.Corrected<Answer>
 
 // Another sample could overflow the exact sums. The longer max_delay is, the sooner that happens.
 pub data Full { capacity: Int }
@@ -290,6 +295,13 @@ pub fn Autocorrelator.forgetting_time(self) -> ForgettingTime {
   }
 
   forgetting.forgetting_time(@all_points(), @settings)
+}
+
+// Returns the curve that the stream would have without a sensor's noise, which has to be unrelated
+// from one sample to the next. Only the correlations after delay 0 differ from `curve`'s.
+pub fn Autocorrelator.corrected_curve(self, noise: Noise) -> Corrected<List<Point>> {
+  share = signal_share(variance_of(@samples), noise) else return :all_noise
+  :corrected(corrected(@curve(), share))
 }
 
 // Returns each delay after 0 at which the stream echoes itself, upright or inverted, or the reason

@@ -45,6 +45,13 @@ pub fn slow(seed: Int, size: Int, window: Int) -> List<i32> {
   samples
 }
 
+// 20,000 samples of a slow stream, as a noisy sensor reads them.
+pub fn noisy(window: Int, loudness: i32) -> List<i32> {
+  source = slow(1, 20_000, window)
+  added = even_noise(2, source.size)
+  List.filled_by(source.size, at => source[at] + loudness * added[at])
+}
+
 // Two copies of a slow stream, each with noise of its own. The second follows the first.
 pub data SlowEcho { seed: Int, window: Int, delay: Int, loudness: i32 }
 
@@ -70,6 +77,7 @@ pub fn mix(window: Int, paths: [(Int, Int)]) -> (List<i32>, List<i32>) {
 expect draws(1, 2) == [48_271, 182_605_794]
 expect even_noise(1, 3) == [-753, -463, 512]
 expect slow(1, 2, window: 16) == [-2232, -2318]
+expect noisy(16, 4)[..3] == [-4256, -2022, -2666]
 
 expect SlowEcho { seed: 1, window: 3000, delay: 300, loudness: 50 }.streams(1)
   == ([15_367], [31_018])

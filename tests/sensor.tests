@@ -1,0 +1,77 @@
+import lags { Autocorrelator, Noise, Point, Settings }
+import ./signals { noisy }
+
+fn fed(samples: [i32], max_delay: Int = 1000) -> Autocorrelator {
+  var correlator = Autocorrelator.new(Settings { max_delay })
+  for sample in samples { correlator.add(sample) }
+  correlator
+}
+
+fn alternating(low: i32, high: i32) -> List<i32> {
+  List.filled_by(1000, at => if at % 2 == 0 { low } else { high })
+}
+
+fn curve_of(correlator: Autocorrelator, noise: Noise) -> List<Point> {
+  :corrected(points) = correlator.corrected_curve(noise) else panic("it isn't all noise")
+  points
+}
+
+// A point's resolution, pairs, correlation and strength.
+fn entry(points: [Point], delay: Int) -> Text? {
+  point = try points.first_where(point => point.delay == delay)
+  correlation = (try point.correlation).to_fixed(3)
+  "{point.resolution}, {point.pairs}, {correlation}, {(try point.strength).to_fixed(3)}"
+}
+
+test "noise as strong as the signal is taken out of the curve" {
+  correlator = fed(noisy(16, 4))
+  points = curve_of(correlator, 2310.0)
+  expect points[0].correlation == 1.0
+  expect entry(points, 1) == "1, 19999, 0.908, 0.483"
+  expect entry(correlator.curve(), 1) == "1, 19999, 0.483, 0.483"
+}
+
+test "a coarser level's correlations are corrected too" {
+  expect entry(curve_of(fed(noisy(100, 15)), 8600.0), 64) == "4, 4984, 0.353, 0.249"
+}
+
+test "no noise, or the least there can be, gives the plain answers" {
+  correlator = fed(noisy(16, 4))
+  noise: Noise = each(0.0, -0.0, F64.from_bits(1))
+  expect correlator.corrected_curve(noise) == :corrected(correlator.curve())
+}
+
+test "a stream that varies no more than its noise is all noise" {
+  (samples, noise) = each(
+    (alternating(0, 2), 1.0),
+    (noisy(16, 4), 4000.0),
+    (noisy(16, 4), F64.max_value()),
+    (copy alternating(0, 2)[..2], 1.0),
+  )
+  correlator = fed(samples)
+  expect correlator.corrected_curve(noise) == :all_noise
+}
+
+test "all noise begins exactly at the variance, however large the samples are" {
+  top = i32.max_value()
+  (low, high) = each((i32(0), i32(2)), (top - 2, top), (i32.min_value(), top))
+  correlator = fed(alternating(low, high))
+  deviation = (F64(high) - F64(low)) / 2.0
+  expect correlator.corrected_curve(deviation) == :all_noise
+  expect correlator.corrected_curve(deviation.nextafter(0.0)) is :corrected(_)
+}
+
+test "an empty or constant stream gives the plain answers" {
+  correlator = fed(List.filled(each(0, 1, 1000), i32(7)))
+  noise: Noise = each(0.0, 5.0, F64.max_value())
+  expect correlator.corrected_curve(noise) == :corrected(correlator.curve())
+}
+
+test "too high a figure doesn't put a correlation past -1 or 1" {
+  points = curve_of(fed(alternating(0, 2)), 0.5)
+  expect points[1].correlation == -1.0 and points[2].correlation == 1.0
+}
+
+test "a noise is any finite number from 0 up" {
+  expect Noise.of(each(-1e-300, F64.infinity(), F64.nan())) is none
+}
