@@ -304,6 +304,12 @@ pub fn Autocorrelator.corrected_curve(self, noise: Noise) -> Corrected<List<Poin
   :corrected(corrected(@curve(), share))
 }
 
+// Returns the forgetting time, with every level's correlations corrected as in `corrected_curve`.
+pub fn Autocorrelator.corrected_forgetting_time(self, noise: Noise) -> Corrected<ForgettingTime> {
+  share = signal_share(variance_of(@samples), noise) else return :all_noise
+  :corrected(forgetting.forgetting_time(corrected(@all_points(), share), @settings))
+}
+
 // Returns each delay after 0 at which the stream echoes itself, upright or inverted, or the reason
 // that there's no list.
 pub fn Autocorrelator.echoes(self) -> Echoes {

@@ -1,4 +1,4 @@
-import lags { Autocorrelator, Noise, Point, Settings }
+import lags { Autocorrelator, ForgettingTime, Noise, Point, Settings }
 import ./signals { noisy }
 
 fn fed(samples: [i32], max_delay: Int = 1000) -> Autocorrelator {
@@ -14,6 +14,16 @@ fn alternating(low: i32, high: i32) -> List<i32> {
 fn curve_of(correlator: Autocorrelator, noise: Noise) -> List<Point> {
   :corrected(points) = correlator.corrected_curve(noise) else panic("it isn't all noise")
   points
+}
+
+fn time_of(correlator: Autocorrelator, noise: Noise) -> ForgettingTime {
+  :corrected(time) = correlator.corrected_forgetting_time(noise) else panic("it isn't all noise")
+  time
+}
+
+fn shown(answer: ForgettingTime) -> Text? {
+  :found(crossing) = answer else return none
+  "{crossing.time.to_fixed(3)}, between {crossing.after} and {crossing.by}"
 }
 
 // A point's resolution, pairs, correlation and strength.
@@ -35,10 +45,44 @@ test "a coarser level's correlations are corrected too" {
   expect entry(curve_of(fed(noisy(100, 15)), 8600.0), 64) == "4, 4984, 0.353, 0.249"
 }
 
+test "noise as strong as the signal is taken out of the forgetting time" {
+  correlator = fed(noisy(16, 4))
+  expect shown(time_of(correlator, 2310.0)) == "10.995, between 10 and 11"
+  expect shown(correlator.forgetting_time()) == "4.859, between 4 and 5"
+}
+
+test "stronger noise hides a time that a coarser level finds" {
+  correlator = fed(noisy(100, 15))
+  expect shown(time_of(correlator, 8600.0)) == "62.838, between 60 and 64"
+  expect shown(correlator.forgetting_time()) == "0.957, between 0 and 1"
+}
+
+test "missing samples are left out of the variance" {
+  var correlator = Autocorrelator.new(Settings { max_delay: 1000 })
+  for at, sample in noisy(16, 4) {
+    correlator.add(if at % 7 == 0 { none } else { sample })
+  }
+
+  expect shown(time_of(correlator, 2310.0)) == "10.887, between 10 and 11"
+}
+
+test "a corrected time can be too long to see" {
+  correlator = fed(noisy(100, 15), max_delay: 20)
+  expect time_of(correlator, 8600.0) == :longer_than(22)
+  expect shown(correlator.forgetting_time()) == "0.957, between 0 and 1"
+}
+
+test "a constant or short stream has no corrected time" {
+  expect time_of(fed(List.filled(1000, i32(7))), 5.0) == :constant
+  expect time_of(fed([]), 5.0) == :too_few_pairs
+  expect time_of(fed(noisy(16, 4)[..100]), 1000.0) == :too_few_pairs
+}
+
 test "no noise, or the least there can be, gives the plain answers" {
   correlator = fed(noisy(16, 4))
   noise: Noise = each(0.0, -0.0, F64.from_bits(1))
   expect correlator.corrected_curve(noise) == :corrected(correlator.curve())
+  expect correlator.corrected_forgetting_time(noise) == :corrected(correlator.forgetting_time())
 }
 
 test "a stream that varies no more than its noise is all noise" {
@@ -50,6 +94,7 @@ test "a stream that varies no more than its noise is all noise" {
   )
   correlator = fed(samples)
   expect correlator.corrected_curve(noise) == :all_noise
+  expect correlator.corrected_forgetting_time(noise) == :all_noise
 }
 
 test "all noise begins exactly at the variance, however large the samples are" {
@@ -65,11 +110,17 @@ test "an empty or constant stream gives the plain answers" {
   correlator = fed(List.filled(each(0, 1, 1000), i32(7)))
   noise: Noise = each(0.0, 5.0, F64.max_value())
   expect correlator.corrected_curve(noise) == :corrected(correlator.curve())
+  expect correlator.corrected_forgetting_time(noise) == :corrected(correlator.forgetting_time())
 }
 
 test "too high a figure doesn't put a correlation past -1 or 1" {
   points = curve_of(fed(alternating(0, 2)), 0.5)
   expect points[1].correlation == -1.0 and points[2].correlation == 1.0
+}
+
+test "with too high a figure, the time still follows the corrected curve" {
+  // The straight line goes from 1 to -1, and not to -4/3.
+  expect shown(time_of(fed(alternating(0, 2)), 0.5)) == "0.316, between 0 and 1"
 }
 
 test "a noise is any finite number from 0 up" {
