@@ -58,6 +58,18 @@ pub fn expected(samples: [Samples], delay: Int, resolution: Int) -> Expected {
   }
 }
 
+// The mean squared distance of the samples that are present from their mean.
+pub fn variance(stream: [i32?]) -> F64 {
+  present = stream.filter_map(sample => sample.map(value => F64(value)))
+  if present.is_empty() { 0.0 } else { mean_product(centered(present), centered(present)) }
+}
+
+// A correlation after delay 0, without the noise, for a stream that isn't all noise.
+pub fn without_noise(correlation: F64, stream: [i32?], noise: F64) -> F64 {
+  whole = variance(stream)
+  max(-1.0, min(1.0, correlation * whole / (whole - noise * noise)))
+}
+
 fn is_constant(groups: [List<Int>]) -> Bool {
   groups.all(group => group.all(sample => sample == groups[0][0]))
 }

@@ -102,23 +102,18 @@ fn judged(samples: [Samples], delay: Int, min_pairs: Int) -> F64? {
   none
 }
 
-test "by a direct calculation, the time rests on each delay that any level can judge" (seed: u32) {
-  set_time_limit(120s)
-  settings = Settings { max_delay: 20, delays_per_level: 4, min_pairs: 12 }
-  var correlator = Autocorrelator.new(settings), rng = random.new(seed), samples = List<Samples>()
-  share = [1.0, 0.5, 0.2, 0.1][rng.below(4)]
-  deviation = if rng.chance(0.1) { 0.0 } else { 1000.0 }
-  for sample in drifting(seed, rng.between(20, 400), F64(rng.between(1, 60)), deviation) {
-    kept: i32? = if rng.chance(share) { sample } else { none }
-    samples.push(Samples { first: kept, second: kept })
-    correlator.add(kept)
-  }
-
-  answer = correlator.forgetting_time()
+// Checks an answer against those correlations, once they allow for this much noise.
+pub fn expect_direct_time(
+  answer: ForgettingTime,
+  samples: [Samples],
+  min_pairs: Int,
+  allowed: F64 = 0.0,
+) {
   level = (-1.0).exp()
   var after = 0, above = 1.0
   for delay in 1..=32 {
-    correlation = judged(samples, delay, settings.min_pairs) else continue
+    measured = judged(samples, delay, min_pairs) else continue
+    correlation = direct.without_noise(measured, samples.map(both => both.first), allowed)
     if correlation <= level {
       time = F64(after) + F64(delay - after) * (above - level) / (above - correlation)
       expect answer is :found(crossing)
@@ -138,4 +133,19 @@ test "by a direct calculation, the time rests on each delay that any level can j
   } else {
     expect answer == :too_few_pairs
   }
+}
+
+test "by a direct calculation, the time rests on each delay that any level can judge" (seed: u32) {
+  set_time_limit(120s)
+  settings = Settings { max_delay: 20, delays_per_level: 4, min_pairs: 12 }
+  var correlator = Autocorrelator.new(settings), rng = random.new(seed), samples = List<Samples>()
+  share = [1.0, 0.5, 0.2, 0.1][rng.below(4)]
+  deviation = if rng.chance(0.1) { 0.0 } else { 1000.0 }
+  for sample in drifting(seed, rng.between(20, 400), F64(rng.between(1, 60)), deviation) {
+    kept: i32? = if rng.chance(share) { sample } else { none }
+    samples.push(Samples { first: kept, second: kept })
+    correlator.add(kept)
+  }
+
+  expect_direct_time(correlator.forgetting_time(), samples, settings.min_pairs)
 }

@@ -1,5 +1,8 @@
 import lags { Autocorrelator, ForgettingTime, Noise, Point, Settings }
-import ./signals { noisy }
+import random
+import ./direct { Samples }
+import ./forgetting { expect_direct_time }
+import ./signals { drifting, noisy }
 
 fn fed(samples: [i32], max_delay: Int = 1000) -> Autocorrelator {
   var correlator = Autocorrelator.new(Settings { max_delay })
@@ -125,4 +128,45 @@ test "with too high a figure, the time still follows the corrected curve" {
 
 test "a noise is any finite number from 0 up" {
   expect Noise.of(each(-1e-300, F64.infinity(), F64.nan())) is none
+}
+
+fn expect_direct_answers(correlator: Autocorrelator, stream: [i32?], noise: Noise) {
+  if 0.0 < direct.variance(stream) <= noise * noise {
+    expect correlator.corrected_curve(noise) == :all_noise
+    expect correlator.corrected_forgetting_time(noise) == :all_noise
+    return
+  }
+
+  plain = correlator.curve()
+  points = curve_of(correlator, noise)
+  expect points.size == plain.size and points[0] == plain[0]
+  for at in 1..points.size {
+    expected = plain[at].correlation.map(measured => direct.without_noise(measured, stream, noise))
+    expect direct.agree(points[at].correlation, expected)
+    expect Point { ..points[at], correlation: plain[at].correlation } == plain[at]
+  }
+
+  time = time_of(correlator, noise)
+  samples = stream.map(sample => Samples { first: sample, second: sample })
+  expect_direct_time(time, samples, correlator.settings.min_pairs, noise)
+  if time is :found(crossing) {
+    expect correlator.forgetting_time() is :found(measured) and measured.by <= crossing.by
+  }
+}
+
+test "at any time and with any noise, the answers are a direct calculation's" (seed: u32) {
+  set_time_limit(120s)
+  settings = Settings { max_delay: 20, delays_per_level: 4, min_pairs: 12 }
+  var correlator = Autocorrelator.new(settings), rng = random.new(seed), stream = List<i32?>()
+  present = [1.0, 0.5, 0.2, 0.1][rng.below(4)]
+  loudness = [0, 500, 3000][rng.below(3)]
+  for signal in drifting(seed, 300, F64(rng.between(1, 60))) {
+    sample = i32(signal + rng.between(-loudness, loudness))
+    kept: i32? = if rng.chance(present) { sample } else { none }
+    stream.push(kept)
+    correlator.add(kept)
+    if rng.chance(0.02) {
+      expect_direct_answers(correlator, stream, 1.2 * rng.float() * direct.variance(stream).sqrt())
+    }
+  }
 }
