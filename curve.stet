@@ -8,17 +8,18 @@ import ./averages { averages }
 import ./direction { Direction }
 import ./measured {
   average_variance, describes, effective_pairs, is_bounded, is_measured, is_mirror, is_ratio,
-  sample_variance, shared_variance,
+  is_variance, sample_variance, shared_variance,
 }
 import ./moments { Moments }
 import ./proofs/bounded { pairs_are_bounded }
 import ./settings { Settings }
 import ./stream { Stream }
 import ./tally { PairSums, totals_match }
-import ./totals { pair_totals }
+import ./totals { pair_totals, whole_totals }
 
 pub type Resolution = Int where it >= 1
 pub type Correlation = F64 where -1.0 <= it <= 1.0
+pub type Variance = F64 where it >= 0.0 and it.is_finite()
 
 pub data Point {
   delay: Int,
@@ -115,7 +116,10 @@ pub fn mirrored(points: [Point]) -> List<Point> {
 }
 
 // Returns the mean squared distance of a stream's samples from their mean, or 0 if it has none.
-pub fn variance_of(samples: Stream) -> F64 {
+pub fn variance_of(samples: Stream) -> Variance {
+  claim is_variance(result, samples.history)
+
+  proof whole_totals(samples.history)
   all = samples.lines[0].total
   scaled = variance_of_samples(all)
   if scaled.is_zero() { return 0.0 }

@@ -1,6 +1,9 @@
 // Decides how long a stream takes to forget its past, or why that can't be said.
 
+part proofs/forgetting
+
 import ./curve { Point, is_reliable, is_trusted, is_undefined, shows_constant }
+import ./sensor { Share, are_corrected, divided }
 import ./settings { Settings }
 
 // 1/e. A stream whose correlation is e^(-delay / t) falls to this after t samples.

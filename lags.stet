@@ -12,10 +12,10 @@ import ./curve {
 import ./direct { is_constant, pair_count, pairs_at, product_sum }
 import ./direction { Direction }
 import ./echoes { is_echo_list, is_strong, list_echoes }
-import ./forgetting { is_forgetting_time, passes_over_none }
+import ./forgetting { is_forgetting_time, never_earlier, passes_over_none }
 import ./measured { is_measured }
-import ./proofs/constant { constant_is_undefined }
-import ./sensor { corrected, signal_share }
+import ./proofs/constant { constant_has_no_variance, constant_is_undefined }
+import ./sensor { are_corrected, corrected, is_all_noise, share_of, signal_share }
 import ./settings
 import ./stream { Stream }
 import ./tally
@@ -300,14 +300,50 @@ pub fn Autocorrelator.forgetting_time(self) -> ForgettingTime {
 // Returns the curve that the stream would have without a sensor's noise, which has to be unrelated
 // from one sample to the next. Only the correlations after delay 0 differ from `curve`'s.
 pub fn Autocorrelator.corrected_curve(self, noise: Noise) -> Corrected<List<Point>> {
+  spec variance = variance_of(@samples)
+  claim (result is :all_noise) == is_all_noise(variance, noise)
+  claim if result is :corrected(points) {
+    are_corrected(points, @curve(), share_of(variance, noise))
+  }
+
+  claim if noise == 0.0 or is_constant(@samples.history) {
+    result is :corrected(points) and identical(points, @curve())
+  } by {
+    if is_constant(@samples.history) { constant_has_no_variance(variance, @samples.history) }
+  }
+
   share = signal_share(variance_of(@samples), noise) else return :all_noise
   :corrected(corrected(@curve(), share))
 }
 
 // Returns the forgetting time, with every level's correlations corrected as in `corrected_curve`.
 pub fn Autocorrelator.corrected_forgetting_time(self, noise: Noise) -> Corrected<ForgettingTime> {
+  spec variance = variance_of(@samples)
+  claim (result is :all_noise) == is_all_noise(variance, noise)
+  claim if result is :corrected(time) {
+    any points: List<Point> {
+      are_corrected(points, @all_points(), share_of(variance, noise))
+        and is_forgetting_time(time, points, @settings)
+    }
+  }
+
+  claim if result is :corrected(time) { passes_over_none(time, @all_points(), @settings) }
+  claim if noise == 0.0 or is_constant(@samples.history) {
+    result is :corrected(time) and identical(time, @forgetting_time())
+  } by {
+    if is_constant(@samples.history) { constant_has_no_variance(variance, @samples.history) }
+  }
+
+  // Allowing for noise never makes a stream seem to forget sooner.
+  claim if result is :corrected(:found(crossing)) {
+    @forgetting_time() is :found(plain) and plain.by <= crossing.by
+  }
+
   share = signal_share(variance_of(@samples), noise) else return :all_noise
-  :corrected(forgetting.forgetting_time(corrected(@all_points(), share), @settings))
+  points = corrected(@all_points(), share)
+  time = forgetting.forgetting_time(points, @settings)
+  proof never_earlier(time, @forgetting_time(), points, @all_points(), share, @settings)
+  :corrected(time)
 }
 
 // Returns each delay after 0 at which the stream echoes itself, upright or inverted, or the reason

@@ -1,9 +1,9 @@
 // What a point has to say about the samples, by the direct calculation. It's only there for claims.
 
 import big { Integer }
-import ./averages { averages, rounded }
+import ./averages { averages, rounded, sum_of, sum_of_squares }
 import ./curve { Point }
-import ./direct { pairs_at }
+import ./direct { pairs_at, present_count }
 import ./totals { PairTotals, Totals, finest_totals, pair_totals }
 
 // Whether a point is the one that these two streams have at its delay and resolution.
@@ -68,6 +68,20 @@ pub spec fn is_ratio(ratio: F64, shared: Int, variances: Int) -> Bool {
         and bottom.value() == variances
         and top.divide_to_float(bottom) is some(square)
         and ratio == if shared < 0 { -square.sqrt() } else { square.sqrt() }
+    }
+  }
+}
+
+// Whether a float is the variance of the samples that are present, on the same condition.
+pub spec fn is_variance(variance: F64, samples: [i32?]) -> Bool {
+  count = present_count(samples)
+  scaled = count * sum_of_squares(samples) - sum_of(samples) * sum_of(samples)
+  if scaled == 0 { return variance == 0.0 }
+  any top: Integer {
+    any bottom: Integer {
+      top.value() == scaled
+        and bottom.value() == count * count
+        and identical(top.divide_to_float(bottom), some(variance))
     }
   }
 }

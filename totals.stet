@@ -1,7 +1,7 @@
 // The direct calculation of a level's sums from its averages. It's only there for claims.
 
-import ./averages { Average, averages, finest }
-import ./direct { one_more, pair_count, product_sum, without_last }
+import ./averages { Average, averages, finest, sum_of, sum_of_squares }
+import ./direct { one_more, pair_count, present_count, product_sum, without_last }
 
 pub spec data Totals {
   weight: Int = 0,
@@ -115,5 +115,21 @@ pub proof fn finest_totals(earlier: [i32?], later: [i32?], lag: Int) {
     prove without_last(averages(later, 1)) == averages(without_last(later), 1)
     one_more(earlier, later, lag)
     finest_totals(without_last(earlier), without_last(later), lag)
+  }
+}
+
+// The finest line's totals are over every sample that's present.
+pub proof fn whole_totals(samples: [i32?]) {
+  decreases samples.size
+
+  spec found = totals(averages(samples, 1), 1, 0)
+  claim found.weight == present_count(samples) and found.spread == 0
+  claim found.sum == sum_of(samples) and found.squares == sum_of_squares(samples)
+
+  finest(samples)
+  if samples.size >= 1 {
+    finest(without_last(samples))
+    prove without_last(averages(samples, 1)) == averages(without_last(samples), 1)
+    whole_totals(without_last(samples))
   }
 }

@@ -3,7 +3,7 @@
 import ../averages { Average, average, averages, block_at, rounded, sum_of, sum_of_squares }
 import ../curve { Point }
 import ../direct { is_constant, present_count, without_last }
-import ../measured { is_measured, sample_variance }
+import ../measured { is_measured, is_variance, sample_variance }
 import ../totals { Totals, pair_totals }
 
 pub proof fn constant_is_undefined(points: [Point], first: [i32?], second: [i32?]) {
@@ -21,15 +21,26 @@ proof fn point_is_undefined(point: Point, first: [i32?], second: [i32?]) {
   spec width = point.resolution
   spec lag = point.delay.abs() / width
   spec flat = if is_constant(first) { first } else { second }
-  spec value = if flat.find_where(sample => sample is not none) is some(at) {
-    Int(flat[at] else 0)
-  } else {
-    0
-  }
+  spec value = first_value(flat)
 
   flat_averages(flat, width, value)
   flat_totals(averages(first, width), averages(second, width), lag, value * width)
   flat_totals(averages(second, width), averages(first, width), lag, value * width)
+}
+
+pub proof fn constant_has_no_variance(variance: F64, samples: [i32?]) {
+  require is_variance(variance, samples), is_constant(samples)
+  claim variance == 0.0
+
+  flat_sums(samples, first_value(samples))
+}
+
+spec fn first_value(samples: [i32?]) -> Int {
+  if samples.find_where(sample => sample is not none) is some(at) {
+    Int(samples[at] else 0)
+  } else {
+    0
+  }
 }
 
 spec fn are_all(samples: [i32?], value: Int) -> Bool {
