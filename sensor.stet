@@ -40,7 +40,6 @@ pub fn corrected(points: [Point], share: Share) -> List<Point> {
 fn restored(measured: Correlation, share: Share) -> Correlation {
   claim identical(result, divided(measured, share))
   claim if share == 1.0 { identical(result, measured) } by {
-    prove identical(share, 1.0)
     prove identical(measured / 1.0, measured)
   }
 

@@ -128,7 +128,6 @@ pub proof fn whole_totals(samples: [i32?]) {
 
   finest(samples)
   if samples.size >= 1 {
-    finest(without_last(samples))
     prove without_last(averages(samples, 1)) == averages(without_last(samples), 1)
     whole_totals(without_last(samples))
   }

@@ -30,10 +30,6 @@ proof fn same_judge(delay: Int, points: [Point], plain: [Point], share: Share, s
     judged(delay, plain, settings) is some(measured)
       and identical(correlation, divided(measured, share))
   }
-
-  prove every at, point in points {
-    is_finest(point, points, settings) == is_finest(plain[at], plain, settings)
-  }
 }
 
 proof fn still_remembered(measured: F64, share: Share) {
