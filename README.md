@@ -64,6 +64,33 @@ fn main() {
 
 That prints `upright at 5, estimated at 5` and `inverted at 704, estimated at 729`.
 
+A sensor's noise makes a stream seem to forget too soon. If you know its standard deviation, you can allow for it. This signal has a memory of 200 samples, under noise that's as strong as it is.
+
+```stet
+import random
+import scope/lags { Autocorrelator, Settings }
+
+fn main() {
+  var correlator = Autocorrelator.new(Settings { max_delay: 1000 })
+  var rng = random.new(1), signal = 0.0
+  for _ in 0..1_000_000 {
+    signal = 0.995 * signal + 100.0 * rng.normal()
+    reading = (signal + 1000.0 * rng.normal()).round().to_int() else panic("it's finite")
+    correlator.add(i32(reading))
+  }
+
+  match correlator.corrected_forgetting_time(noise: 1000.0) {
+    :corrected(:found(crossing)) => Console.print("{crossing.time.to_fixed(0)} samples")
+    :corrected(:longer_than(delay)) => Console.print("more than {delay} samples")
+    :corrected(:constant) => Console.print("the stream never changes")
+    :corrected(:too_few_pairs) => Console.print("not enough samples yet")
+    :all_noise => Console.print("the stream is all noise")
+  }
+}
+```
+
+That prints `200 samples`, where `forgetting_time` gives 63.
+
 ## Calls
 Samples are 32-bit whole numbers, taken at a steady rate. Scale fractions first, and pass `none` for a sample that's missing. Delays are counted in samples, and a positive one means that the second stream follows the first.
 
@@ -76,6 +103,8 @@ Samples are 32-bit whole numbers, taken at a steady rate. Scale fractions first,
 | `best_delay()` | | Returns `:found(point)`, or the reason that no delay can be named. |
 | `echoes()` | `echoes()` | Returns `:found(list)`, with an `Echo` for each path in order of delay, or else `:constant` or `:too_few_pairs`. The list may be empty. |
 | | `forgetting_time()` | Returns `:found(crossing)`, whose `time` is where the correlation first falls to 1/e, or else `:longer_than(delay)`, `:constant` or `:too_few_pairs`. |
+| | `corrected_curve(noise)` | Returns `:corrected(points)`, the curve without a sensor's noise, or else `:all_noise`. |
+| | `corrected_forgetting_time(noise)` | Returns `:corrected(answer)`, with any of `forgetting_time`'s answers, or else `:all_noise`. |
 
 | Setting | Default | What it means |
 |-|-|-|
@@ -115,6 +144,13 @@ Most echoes make a peak on several levels, and each is listed once: by the best 
 
 The answer is `:constant` or `:too_few_pairs` where the best delay is, or for one stream, where the forgetting time is.
 
+## Allowing for noise
+`noise` is a standard deviation in the samples' own units. Its type, `Noise`, is any finite number from 0 up, so check a figure from outside with `Noise.of`. You can pass a different one each time, and carry on adding samples.
+
+The signal's share is 1 − `noise`² / variance, where the variance is that of all the samples so far, without the missing ones. Each `correlation` after delay 0, at every level, is divided by that share, and stops at -1 or 1 if it would pass them. Delay 0 and every other field stay as measured. The corrected time follows the plain one's rules, on those correlations.
+
+If the variance is above 0 but no more than `noise`², both calls return `:all_noise`. With no samples, or a variance of 0, they give the plain answers.
+
 ## Limits
 - **Long delays need long streams.** With the defaults, a delay can be named once the streams are 10 to 20 times as long as it is.
 - **`:out_of_reach` can mean that the curve is too flat,** and not only that the delay is too long. A longer `max_delay` gives the curve more room to fall.
@@ -127,6 +163,8 @@ The answer is `:constant` or `:too_few_pairs` where the best delay is, or for on
 - **A stream that repeats or rings can have an echo at every half period,** inverted and upright by turns.
 - **An echo's `estimate` is no error bar.** It only places the top of the measured curve between its steps, and noise can move that top.
 - **A forgetting `time` is no finer than the points that it rests on.** If few samples are present, those are coarse ones, so `after` and `by` are far apart, and each blends the delays around it.
+- **The noise that you allow for has to be unrelated from one sample to the next.** Noise that drifts, or that the sensor smooths, has a memory of its own, which is taken for the signal's.
+- **A corrected answer is only as good as your figure for the noise.** With noise as strong as the signal, a figure that's 5% off moves the time by about 10%. A corrected curve that stays at 1 after delay 0 suggests that the figure is too high.
 - **If your stream has only every kth sample, pass just those samples,** and multiply the time by k. With `none` between them, a coarse point can put the time too early, or too late, since its pairs of samples aren't at its own delay.
 - **A burst outweighs a sparse record.** At the delays that fit inside it, a stretch with every sample counts almost as if it were the whole record. If it's short, those delays have too few pairs, or agree by chance. Thin it to the usual rate.
 - **`add` fails with `Full` before a sum could overflow.** That's after 2^46 samples for a `max_delay` of an hour of milliseconds, and never before 2^33.
@@ -143,12 +181,15 @@ These hold for any samples, gaps and settings, in every call that returns.
 - **Every echo** is one of those points, with at least `min_pairs` pairs, and `min_strength` strength either way. With its signs turned if it's inverted, it has two neighbors that are no higher, and stands out on both sides. Its `estimate` is the formula in NOTES.md, in floats. For one stream, its delay is above 0.
 - **The list of echoes** has no echo twice, and leaves none out: every peak of every level is listed, or is the same echo as a listed one whose turn came first. It's in order of delay, and the finer first. If there's a best delay, that very point is in it. There's a list exactly when the best delay, or one stream's forgetting time, is neither `:constant` nor `:too_few_pairs`, and otherwise the reason is the same.
 - **The forgetting time** never passes over a delay at which some level has `min_pairs` pairs and a correlation, and judges each by the finest such point. It's found exactly when one of those has fallen to 1/e. `by` is the first that has, `after` is the judged delay before it (or else 0), and `time` is the straight-line formula between them, in floats. If there's no crossing, `longer_than` gives the last judged delay.
+- **The corrected answers** follow the rules under "Allowing for noise", as worked out in floats, including exactly when a stream is all noise. The whole numbers behind the variance equal a direct calculation over the samples that are present. With a noise of 0, or an empty or constant stream, both answers are exactly the plain ones. If the corrected time has a crossing, so does the plain time, and the corrected one's `by` is never the earlier.
 - **Memory.** The levels reach a step past `max_delay`. There are at most 1 + log2(`max_delay`) of them, each of at most `delays_per_level` + 1 delays in each direction, and `add` allocates no memory.
 - **`add`** takes at least 2^33 samples, and changes nothing when it fails.
 
 The proofs take the claims of Stet's `big` package as given. They stop at a correlation's last step, which is one division by `big` and a square root. That this rounds to the right float is tested. That the float is still between -1 and 1 is checked on every call, by the type `Correlation`.
 
-That no sum overflows before `Full`, and that the settings are in range, are also checked at run time.
+They stop at the variance's last step too, which is one such division.
+
+That no sum overflows before `Full`, that the settings and the noise are in range, and that the signal's share is above 0 and at most 1, are also checked at run time.
 
 The rest is only tested:
 - Each point's `correlation` and `strength` as floats, against a separate plain calculation. That includes that a variance is 0 only where a stream is constant.
