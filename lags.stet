@@ -334,7 +334,7 @@ pub fn Autocorrelator.corrected_forgetting_time(self, noise: Noise) -> Corrected
     if is_constant(@samples.history) { constant_has_no_variance(variance, @samples.history) }
   }
 
-  // Allowing for noise never makes a stream seem to forget sooner.
+  // The crossing never ends earlier. Its `time` can fall, if the correlation at `by` is negative.
   claim if result is :corrected(:found(crossing)) {
     @forgetting_time() is :found(plain) and plain.by <= crossing.by
   }
