@@ -173,23 +173,27 @@ With that `max_delay`, an hour of paired samples took 1.3 s, in under 1 MB (benc
 
 ## What's proved
 These hold for any samples, gaps and settings, in every call that returns.
-- **Exact sums.** At the finest level, the product sums and pair counts equal a direct calculation over all the samples so far (direct.stet), with the missing ones left out pair by pair. That holds for one stream or two, at every delay that the level has.
-- **Points.** At every level, a point's `pairs`, and the whole-number covariance and variances behind its `correlation` and `strength`, equal a direct calculation over the blocks' averages and weights (measured.stet). At the finest level, `pairs` is the count that `exact_sums` gives. A point has no correlation exactly when a variance is 0. A curve's points are in order of delay.
+- **Exact sums.** For one stream or two, at every delay of the finest level, the product sums and pair counts equal a direct calculation (direct.stet). Missing samples are left out pair by pair.
+- **Points.** At every level, a point's `pairs`, and the whole-number covariance and variances behind its `correlation` and `strength`, equal a direct calculation over the blocks' rounded averages and their weights (measured.stet). At the finest level, `pairs` is the count that `exact_sums` gives. A point has no correlation exactly when one of its streams has a variance of 0 there. A curve's points are in order of delay.
 - **Constant streams.** If a stream's samples are all equal, no point has a correlation or a strength, and no best delay, list of echoes or forgetting time is given.
 - **The range.** Before it's rounded to a float, each correlation and strength is between -1 and 1.
-- **The best delay** is one of those points, with at least `min_pairs` pairs and `min_strength` strength. Both of its neighbors have `min_pairs` pairs, and neither has a higher correlation. It stands out on both sides by its margin, as worked out in floats. It's chosen from every delay of every level, by exactly the rules above and in NOTES.md, including ties, neighbors, the margin and each reason for naming none. If it takes the place of a higher point, it's less than twice its own resolution away from that one.
-- **Every echo** is one of those points, with at least `min_pairs` pairs, and `min_strength` strength either way. With its signs turned if it's inverted, it has two neighbors that are no higher, and stands out on both sides. Its `estimate` is the formula in NOTES.md, in floats. For one stream, its delay is above 0.
-- **The list of echoes** has no echo twice, and leaves none out: every peak of every level is listed, or is the same echo as a listed one whose turn came first. It's in order of delay, and the finer first. If there's a best delay, that very point is in it. There's a list exactly when the best delay, or one stream's forgetting time, is neither `:constant` nor `:too_few_pairs`, and otherwise the reason is the same.
-- **The forgetting time** never passes over a delay at which some level has `min_pairs` pairs and a correlation, and judges each by the finest such point. It's found exactly when one of those has fallen to 1/e. `by` is the first that has, `after` is the judged delay before it (or else 0), and `time` is the straight-line formula between them, in floats. If there's no crossing, `longer_than` gives the last judged delay.
-- **The corrected answers** follow the rules under "Allowing for noise", as worked out in floats, including exactly when a stream is all noise. The whole numbers behind the variance equal a direct calculation over the samples that are present. With a noise of 0, or an empty or constant stream, both answers are exactly the plain ones. If the corrected time has a crossing, so does the plain time, and the corrected one's `by` is never the earlier.
+- **The best delay** is a measured point with at least `min_pairs` pairs and `min_strength` strength, and it stands out by its margin on both sides. Both of its neighbors have `min_pairs` pairs, and neither has a higher correlation. It's chosen from every delay of every level, or a reason is given, by exactly the rules above and in NOTES.md. If it takes the place of the highest qualifying point, it's less than twice its own resolution from that one.
+- **Every echo** is a measured point that passes the same tests, with its signs turned if it's inverted. Its `estimate` is the formula in NOTES.md. For one stream, its delay is above 0.
+- **The list of echoes** never has two peaks that NOTES.md calls the same echo. Every peak of every level is listed, or is the same echo as a listed one whose turn came first. If there's a best delay, that very point is listed. The list is in order of delay, and the finer first. The answer is `:constant` or `:too_few_pairs` exactly where the best delay is, or for one stream, the forgetting time.
+- **The forgetting time** judges every delay after 0 at which some level has `min_pairs` pairs and a correlation, by the finest such point. It's found exactly when one of those has fallen to 1/e. `by` is the first that has, `after` is the judged delay before it (or else 0), and `time` is on the straight line between them. If none has, `longer_than` gives the last judged delay.
+- **The corrected answers** follow the rules under "Allowing for noise", including when a stream is all noise. The whole numbers behind the variance equal a direct calculation over the samples that are present. With a noise of 0, or an empty or constant stream, both answers are exactly the plain ones. Allowing for noise never makes a crossing where there was none, or makes its `by` earlier. Its `time` can still be earlier, within the same crossing.
 - **Memory.** The levels reach a step past `max_delay`. There are at most 1 + log2(`max_delay`) of them, each of at most `delays_per_level` + 1 delays in each direction, and `add` allocates no memory.
-- **`add`** takes at least 2^33 samples, and changes nothing when it fails.
+- **`add`** never fails with `Full` in the first 2^33 samples, and changes nothing when it fails.
 
-The proofs take the claims of Stet's `big` package as given. They stop at a correlation's last step, which is one division by `big` and a square root. That this rounds to the right float is tested. That the float is still between -1 and 1 is checked on every call, by the type `Correlation`.
+So the answers are proved to follow from the measured points. That they're your streams' true delay or memory isn't proved, and with gaps they can be far off (REVIEWS.md has the cases):
+- **Small counts.** If the samples are mostly 0 or 1 and some are missing, a coarse point's correlation can be a quarter or more too low, and a corrected time too short. Multiply the samples and the noise by 1000 first.
+- **Regular bursts.** If samples come only in short bursts, a forgetting time can be many times too long, a best delay can be wrong, and one path can be listed as two echoes.
 
-They stop at the variance's last step too, which is one such division.
+Margins, estimates, times and corrections are proved as worked out in floats, with their rounding.
 
-That no sum overflows before `Full`, that the settings and the noise are in range, and that the signal's share is above 0 and at most 1, are also checked at run time.
+The proofs take the claims of Stet's `big` package as given. They stop before the last step of a correlation or a variance, which is one division by `big`, and for a correlation a square root. That this gives the right float is tested.
+
+These are checked at run time, on every call: that a correlation's float is between -1 and 1, that no sum overflows, that the settings and the noise are in range, and that the signal's share is above 0 and at most 1.
 
 The rest is only tested:
 - Each point's `correlation` and `strength` as floats, against a separate plain calculation. That includes that a variance is 0 only where a stream is constant.
