@@ -1,7 +1,7 @@
 # Notes
 
 ## Open questions about the spec
-- **Should a corrected correlation stop at -1 and 1?** Dividing by the signal's share can pass them, by chance or because the noise figure is too high, and that would break rule 5. For now it stops there, in the corrected forgetting time too, so that the time agrees with the curve. Samples that go 0, 2, 0, 2, with a noise of 0.5, get -1 at delay 1, and not -1.333. That can move a time within its crossing, but never moves the crossing.
+None.
 
 ## Rules that must always hold
 1. At the finest level, my product sums and pair counts are exactly what a direct calculation gives.
@@ -35,5 +35,5 @@
 - The echoes are constant or have too few pairs where the best delay says so, or for one stream the forgetting time. Otherwise they're a list, which may be empty, in order of delay, and the finer first at equal delays.
 - An echo's estimate is delay + resolution × (later − earlier) / (2 × (own − lower)), from its own correlation and its neighbors', turned if it's inverted. If all three are equal, it's the delay.
 - A sensor's noise is a standard deviation in the samples' units, and is any finite number from 0 up. The signal's share is 1 − noise² / variance, where the variance is the mean squared distance from their mean of all the samples that are present.
-- A corrected answer divides each correlation after delay 0, at every level, by the signal's share, and changes nothing else. With no samples, or a variance of 0, it's the plain answer.
+- A corrected answer divides each correlation after delay 0, at every level, by the signal's share, and changes nothing else. The quotient stops at -1 and 1, in the curve and in the forgetting time. With no samples, or a variance of 0, it's the plain answer.
 - A stream is all noise if its variance is above 0 but no more than noise², even if it has too few pairs. Each of the two is rounded to the nearest float before they're compared.
