@@ -74,6 +74,10 @@ pub fn mix(window: Int, paths: [(Int, Int)]) -> (List<i32>, List<i32>) {
   (copy source[1000..21_000], second)
 }
 
+pub fn with_gaps(samples: [i32], is_missing: fn(Int) -> Bool) -> List<i32?> {
+  List.filled_by(samples.size, at => if is_missing(at) { none } else { some(samples[at]) })
+}
+
 expect draws(1, 2) == [48_271, 182_605_794]
 expect even_noise(1, 3) == [-753, -463, 512]
 expect slow(1, 2, window: 16) == [-2232, -2318]
