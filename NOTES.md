@@ -16,10 +16,12 @@ None.
 10. If I'm told a best delay, that very point is in the list of echoes.
 11. With a noise of 0, my corrected curve and forgetting time are exactly the plain ones.
 12. Allowing for noise never makes my forgetting time's crossing end at an earlier delay.
+13. Multiplying a stream's samples by a positive whole number never moves a plain correlation by more than 0.001, with or without gaps.
 
 ## Other rules
 - A sample is a 32-bit whole number, or missing.
 - A stream has forgotten its past at the first delay at which its correlation with itself falls to 1/e.
+- The mean of a block with gaps is rounded to a multiple of 1 / scale, and its variance to one of 1 / scale². The scale is 16,384 × √width, rounded down to a power of two, or the width if that's more.
 - A pair of blocks weighs as much as its thinner side, even though that costs a sparse record with a burst the delays that fit inside the burst.
 - The threshold is on the strength of the averages. Among the points that clear it, the highest correlation wins, even against a stronger, longer echo.
 - A mirror image shows on the curve, and can be listed as an inverted echo, but is never the best delay.

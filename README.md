@@ -124,7 +124,7 @@ The finest level pairs single samples. Each level above it pairs averages of blo
 | `correlation` | How well single samples agree, from -1 to 1. It's on one scale across the curve, so plot this. |
 | `strength` | How well the blocks' averages agree, from -1 to 1. A sharp echo at a long delay is faint in `correlation`, and shows here. |
 
-At the finest level, both numbers are Pearson's correlation of the pairs that are present. Both are none where either stream is constant over the pairs. A block with gaps has the average of the samples that it has, rounded to a multiple of 1 / `resolution`. A pair of blocks weighs as much as the number of samples on its thinner side, so a nearly empty block counts for little.
+At the finest level, both numbers are Pearson's correlation of the pairs that are present. Both are none where either stream is constant over the pairs. A block with gaps has the average of the samples that it has, to within 1/10,000 of their standard deviation, so small counts need no scaling. A pair of blocks weighs as much as the number of samples on its thinner side, so a nearly empty block counts for little.
 
 The best delay is the point with the highest `correlation`, of those that have `min_pairs` and `min_strength`. Every level offers its short delays too, so one that noise hides at the finest level is still found, at a coarser resolution.
 
@@ -167,7 +167,7 @@ If the variance is above 0 but no more than `noise`², both calls return `:all_n
 - **A corrected answer is only as good as your figure for the noise.** With noise as strong as the signal, a figure that's 5% off moves the time by about 10%. A corrected curve that stays at 1 after delay 0 suggests that the figure is too high.
 - **If your stream has only every kth sample, pass just those samples,** and multiply the time by k. With `none` between them, a coarse point can put the time too early, or too late, since its pairs of samples aren't at its own delay.
 - **A burst outweighs a sparse record.** At the delays that fit inside it, a stretch with every sample counts almost as if it were the whole record. If it's short, those delays have too few pairs, or agree by chance. Thin it to the usual rate.
-- **`add` fails with `Full` before a sum could overflow.** That's after 2^46 samples for a `max_delay` of an hour of milliseconds, and never before 2^33.
+- **`add` fails with `Full` before a sum could overflow.** That's after 2^36 samples, or two years of milliseconds, for a `max_delay` of an hour of them, and never before 2^33.
 
 With that `max_delay`, an hour of paired samples took 1.3 s, in under 1 MB (bench/hour.stet).
 
@@ -186,7 +186,6 @@ These hold for any samples, gaps and settings, in every call that returns.
 - **`add`** never fails with `Full` in the first 2^33 samples, and changes nothing when it fails.
 
 So the answers are proved to follow from the measured points. That they're your streams' true delay or memory isn't proved, and with gaps they can be far off (REVIEWS.md has the cases):
-- **Small counts.** If the samples are mostly 0 or 1 and some are missing, a coarse point's correlation can be a quarter or more too low, and a corrected time too short. Multiply the samples and the noise by 1000 first.
 - **Regular bursts.** If samples come only in short bursts, a forgetting time can be many times too long, a best delay can be wrong, and one path can be listed as two echoes.
 
 Margins, estimates, times and corrections are proved as worked out in floats, with their rounding.
@@ -197,6 +196,7 @@ These are checked at run time, on every call: that a correlation's float is betw
 
 The rest is only tested:
 - Each point's `correlation` and `strength` as floats, against a separate plain calculation. That includes that a variance is 0 only where a stream is constant.
+- That multiplying a stream's samples never moves a correlation by more than 0.001.
 - Which delays `curve` returns, and that each comes from the finest level that reaches it.
 - That a stream with no gaps has the forgetting time that its curve alone gives.
 - That rounding never puts a forgetting `time` outside its crossing.

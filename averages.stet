@@ -2,8 +2,8 @@
 
 import ./direct { present_count, without_last }
 
-// How many samples a block has, their mean times its width, and their variance times the square of
-// its width.
+// How many samples a block has, their mean times its scale, and their variance times the square of
+// its scale.
 pub spec data Average { count: Int = 0, value: Int = 0, spread: Int = 0 }
 
 // The average of each finished block of `width` samples.
@@ -27,11 +27,24 @@ pub spec fn average(block: [i32?]) -> Average {
   count = present_count(block)
   if count == 0 { return Average {} }
   spread = sum_of_squares(block) * count - sum_of(block) * sum_of(block)
+  scale = scale_of(block.size)
   Average {
     count,
-    value: rounded(sum_of(block) * block.size, count),
-    spread: rounded(spread * (block.size * block.size), count * count),
+    value: rounded(sum_of(block) * scale, count),
+    spread: rounded(spread * (scale * scale), count * count),
   }
+}
+
+// The mean of a block of this width is rounded to a multiple of 1 / scale.
+pub spec fn scale_of(width: Int) -> Int {
+  if width <= 1 { 1 } else { max(width, 16_384 * root_of(width)) }
+}
+
+// A square root, rounded down to a power of two.
+pub spec fn root_of(width: Int) -> Int {
+  decreases width
+
+  if width < 4 { 1 } else { 2 * root_of(width / 4) }
 }
 
 pub spec fn sum_of(block: [i32?]) -> Int { block.sum(sample => Int(sample else 0)) }
@@ -47,6 +60,11 @@ pub spec fn rounded(numerator: Int, denominator: Int) -> Int {
   twice_left = 2 * (numerator - below * denominator)
   if twice_left == denominator { return below + below.floor_mod(2) }
   if twice_left < denominator { below } else { below + 1 }
+}
+
+pub proof fn exact_rounding(whole: Int, denominator: Int) {
+  require denominator >= 1
+  claim rounded(whole * denominator, denominator) == whole
 }
 
 pub spec fn of_sample(sample: i32?) -> Average {

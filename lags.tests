@@ -4,12 +4,12 @@ import ./tests/plain_echoes { expected_echoes }
 
 test "a full correlator refuses a sample, and stays as it was" {
   var correlator = Correlator.new(Settings { max_delay: 3_600_000 })
-  capacity = 1 << 46
+  capacity = 1 << 36
   skip_to(edit correlator.first, capacity - 1)
   skip_to(edit correlator.second, capacity - 1)
   correlator.add(2, 3)
 
-  expect correlator.add(5, 7) fails Full { capacity: 0x4000_0000_0000 }
+  expect correlator.add(5, 7) fails Full { capacity: 0x10_0000_0000 }
   expect correlator.exact_sums(0) == ExactSums { pairs: 1, products: 6 }
 }
 

@@ -9,9 +9,9 @@ import ./wide { Wide }
 pub data Reading {
   // How many of the block's samples were present.
   count: Int = 0,
-  // The mean of the block's samples, times its width.
+  // The mean of the block's samples, times its level's scale.
   value: Int = 0,
-  // The variance that averaging hid, times the square of the block's width.
+  // The variance that averaging hid, times the square of that scale.
   spread: i128 = 0,
 }
 

@@ -3,7 +3,8 @@
 part proofs/stream
 
 import ./averages {
-  average, averages, last_block, one_sample_more, rounded, sum_of, sum_of_squares, two_halves,
+  average, averages, exact_rounding, last_block, one_sample_more, rounded, scale_of, sum_of,
+  sum_of_squares, two_halves,
 }
 import ./direct { present_count, without_last }
 import ./line { Line }
@@ -29,14 +30,14 @@ pub fn Stream.new(line_sizes: [Size]) -> Stream {
   claim result.history.size == 0
   claim result.line_sizes() == line_sizes
 
-  // A product at level n is at most 2^(62 + 2n), and there's one for every 2^n samples. So the sums
-  // of 2^(64 - n) samples stay within 2^126.
+  // A product is at most 2^62 times the square of its level's scale, and level n has one for every
+  // 2^n samples. That's at most 2^90 a sample, or 2^(62 + n), so these sums stay within 2^126.
   top_level = line_sizes.size - 1
   Stream {
     lines: List.filled_by(line_sizes.size, level => Line.new(line_sizes[level], 1 << level)),
     halves: List.filled(line_sizes.size, Block {}),
     size: 0,
-    capacity: 1 << min(64 - top_level, 62),
+    capacity: 1 << min(64 - top_level, 36),
   }
 }
 
@@ -71,7 +72,7 @@ pub fn Stream.push(edit self, sample: i32?) -> Size {
 
     proof next_block(@history, level, @lines.size, @halves[level - 1], block)
     block = @halves[level - 1].joined(block)
-    reading = block.reading(1 << level)
+    reading = block.reading(level)
     @lines[level].push(reading)
     proof line_follows((old @lines)[level], @lines[level], reading, @history, level)
   }
@@ -102,24 +103,42 @@ fn Block.joined(self, next: Block) -> Block {
   Block { count: @count + next.count, sum: @sum + next.sum, squares: @squares + next.squares }
 }
 
-// Scaling by the block's width makes the mean and variance of a block with no gaps whole numbers.
-// Those of any other are rounded, which never makes a constant block vary or a varied one constant.
-fn Block.reading(self, width: Int) -> Reading {
-  claim if @count >= 0 { @is_averaged_by(result, width) }
+// What a level above the finest multiplies its means by. A block of whole numbers can have a
+// standard deviation as small as 1 / sqrt(width), and rounding has to be far finer than that.
+fn scale_at(level: Int) -> Int {
+  claim if 1 <= level < 32 {
+    result == scale_of(1 << level) and result == (result >> level) * (1 << level)
+  } by {
+    cases level
+  }
+
+  1 << max(level, 14 + level / 2)
+}
+
+// Scaling makes the mean and variance of a block with no gaps whole numbers. Those of any other are
+// rounded, which never makes a constant block vary or a varied one constant.
+fn Block.reading(self, level: Int) -> Reading {
+  require 1 <= level < 32
+  claim if @count >= 0 { @is_averaged_by(result, scale_of(1 << level)) }
 
   if @count == 0 { return Reading {} }
   spread = @squares * @count - i128(@sum) * @sum
-  if @count == width { return Reading { count: @count, value: @sum, spread } }
+  scale = scale_at(level)
+  if @count == 1 << level {
+    factor = scale >> level
+    proof needs_no_rounding(@sum, spread, @count, factor, scale)
+    return Reading { count: @count, value: @sum * factor, spread: spread * (factor * factor) }
+  }
 
-  value = @sum.mul_div(width, @count, :half_even) else panic("a scaled mean fits in 63 bits")
-  Reading { count: @count, value, spread: rescaled(spread, width * width, @count * @count) }
+  value = Int(rescaled(@sum, scale, @count))
+  Reading { count: @count, value, spread: rescaled(spread, scale * scale, @count * @count) }
 }
 
-fn rescaled(spread: i128, numerator: i128, denominator: i128) -> i128 {
-  claim if denominator >= 1 { result == rounded(spread * numerator, denominator) }
+fn rescaled(sum: i128, numerator: i128, denominator: i128) -> i128 {
+  claim if denominator >= 1 { result == rounded(sum * numerator, denominator) }
 
-  spread.mul_div(numerator, denominator, :half_even)
-    else panic("a scaled variance fits in 125 bits")
+  sum.mul_div(numerator, denominator, :half_even)
+    else panic("a scaled mean or variance fits in 125 bits")
 }
 
 pub spec fn Stream.line_sizes(self) -> [Size] { @lines.map(line => line.size) }

@@ -4,25 +4,26 @@ import ./moments { Moments }
 
 pub fn skip_to(edit stream: Stream, size: Int) { stream.size = size }
 
-test "the widest block of the most extreme samples can be averaged" {
-  width = 1 << 31
+test "a block of the most extreme samples can be averaged, however wide it is" {
+  level = each(2..32)
+  (width, scale) = (1 << level, scale_at(level))
   low = -0x8000_0000
   high = 0x7fff_ffff
   count = each(width, width - 2, 2)
   lowest = Block { count, sum: count * low, squares: i128(low) * low * count }
-  expect lowest.reading(width) == Reading { count, value: low * width }
+  expect lowest.reading(level) == Reading { count, value: low * scale }
 
   half = count / 2
   mixed = Block { count, sum: half * (low + high), squares: (i128(low) * low + high * high) * half }
 
-  deviation = i128(high - low) * (width / 2)
-  expect mixed.reading(width) == Reading { count, value: -width / 2, spread: deviation * deviation }
+  deviation = i128(high - low) * (scale / 2)
+  expect mixed.reading(level) == Reading { count, value: -scale / 2, spread: deviation * deviation }
 }
 
 test "a stream that's full of the largest readings has sums that fit" {
   top_level = each(0..32)
   stream = Stream.new(List.filled(top_level + 1, 5))
-  largest = i128(0x8000_0000) << top_level
+  largest = i128(0x8000_0000) * scale_at(top_level)
   expect (largest * largest).checked_mul(stream.capacity >> top_level) is not none
 
   // So do the sums that are weighted. A low part is less than 2^62.

@@ -1,6 +1,8 @@
 // Why a constant stream has no variance at any level, whatever its gaps and however blocks round.
 
-import ../averages { Average, average, averages, block_at, rounded, sum_of, sum_of_squares }
+import ../averages {
+  Average, average, averages, block_at, exact_rounding, scale_of, sum_of, sum_of_squares,
+}
 import ../curve { Point }
 import ../direct { is_constant, present_count, without_last }
 import ../measured { is_measured, is_variance, sample_variance }
@@ -24,8 +26,8 @@ proof fn point_is_undefined(point: Point, first: [i32?], second: [i32?]) {
   spec value = first_value(flat)
 
   flat_averages(flat, width, value)
-  flat_totals(averages(first, width), averages(second, width), lag, value * width)
-  flat_totals(averages(second, width), averages(first, width), lag, value * width)
+  flat_totals(averages(first, width), averages(second, width), lag, value * scale_of(width))
+  flat_totals(averages(second, width), averages(first, width), lag, value * scale_of(width))
 }
 
 pub proof fn constant_has_no_variance(variance: F64, samples: [i32?]) {
@@ -67,29 +69,24 @@ proof fn flat_sums(block: [i32?], value: Int) {
   claim sum_of_squares(block) == present_count(block) * value * value
 }
 
-proof fn exact_rounding(whole: Int, denominator: Int) {
-  require denominator >= 1
-  claim rounded(whole * denominator, denominator) == whole
-}
-
 proof fn flat_average(block: [i32?], value: Int) {
   require are_all(block, value)
-  claim is_flat_average(average(block), value * block.size)
+  claim is_flat_average(average(block), value * scale_of(block.size))
 
   flat_sums(block, value)
   spec count = present_count(block)
   if count >= 1 {
-    exact_rounding(value * block.size, count)
+    exact_rounding(value * scale_of(block.size), count)
     exact_rounding(0, count * count)
   }
 }
 
 proof fn flat_averages(samples: [i32?], width: Int, value: Int) {
   require are_all(samples, value), width >= 1
-  claim are_flat(averages(samples, width), value * width)
+  claim are_flat(averages(samples, width), value * scale_of(width))
 
   prove every at in 0..samples.size / width {
-    is_flat_average(average(block_at(samples, width, at)), value * width)
+    is_flat_average(average(block_at(samples, width, at)), value * scale_of(width))
   } by {
     flat_average(block_at(samples, width, at), value)
   }

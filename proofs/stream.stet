@@ -16,12 +16,21 @@ spec fn Block.is_kept(self, samples: [i32?], level: Int, levels: Int) -> Bool {
   not is_waiting or @covers(last_block(samples, 1 << level))
 }
 
-spec fn Block.is_averaged_by(self, reading: Reading, width: Int) -> Bool {
+spec fn Block.is_averaged_by(self, reading: Reading, scale: Int) -> Bool {
   if @count <= 0 { return reading == Reading {} }
   reading.count == @count
-    and reading.value == rounded(@sum * width, @count)
+    and reading.value == rounded(@sum * scale, @count)
     and reading.spread
-      == rounded((@squares * @count - @sum * @sum) * (width * width), @count * @count)
+      == rounded((@squares * @count - @sum * @sum) * (scale * scale), @count * @count)
+}
+
+proof fn needs_no_rounding(sum: Int, spread: Int, count: Int, factor: Int, scale: Int) {
+  require count >= 1, scale == factor * count
+  claim rounded(sum * scale, count) == sum * factor
+  claim rounded(spread * (scale * scale), count * count) == spread * (factor * factor)
+
+  exact_rounding(sum * factor, count)
+  exact_rounding(spread * (factor * factor), count * count)
 }
 
 proof fn low_zeros(size: Int, level: Int) {

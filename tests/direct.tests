@@ -74,12 +74,13 @@ fn is_constant(groups: [List<Int>]) -> Bool {
   groups.all(group => group.all(sample => sample == groups[0][0]))
 }
 
-// Returns the blocks' means, centered, and the mean variance within a block. As README.md says, a
-// block's mean is rounded to a multiple of 1 / width, and its variance to one of 1 / width^2.
+// Returns the blocks' means, centered, and the mean variance within a block. As NOTES.md says, a
+// block's mean is rounded to a multiple of 1 / scale, and its variance to one of 1 / scale^2.
 fn averaged(groups: [List<Int>], width: Int) -> (List<F64>, F64) {
+  scale = if width == 1 { 1 } else { max(width, 16_384 << (width.isqrt().bit_width() - 1)) }
   var means = List<F64>(), variances = List<F64>()
   for group in groups {
-    scaled = group.map(sample => F64((sample - groups[0][0]) * width))
+    scaled = group.map(sample => F64((sample - groups[0][0]) * scale))
     means.push(mean(scaled).round())
     variances.push(mean_product(centered(scaled), centered(scaled)).round())
   }
