@@ -1,7 +1,7 @@
 import lags { BestDelay, Correlator, MinStrength, Settings }
 import random
 import ./direct { Samples }
-import ./signals { SlowEcho, drifting, noise }
+import ./signals { SlowEcho, drifting, noise, plus }
 
 fn best_of(first: [i32], second: [i32], settings: Settings) -> BestDelay {
   var correlator = Correlator.new(settings)
@@ -18,8 +18,6 @@ fn best_of_slow(echo: SlowEcho, size: Int, max_delay: Int) -> BestDelay {
   (first, second) = echo.streams(size)
   best_of(first, second, Settings { max_delay })
 }
-
-fn plus(a: [i32], b: [i32]) -> List<i32> { List.filled_by(min(a.size, b.size), i => a[i] + b[i]) }
 
 test "a short echo is found exactly, whichever stream leads" {
   delay = each(-15, -1, 0, 1, 7, 15)

@@ -1,5 +1,6 @@
 // Streams whose echoes and memories are known.
 
+import math { tau }
 import random
 
 pub fn noise(seed: Int, size: Int, deviation: F64 = 1000.0) -> List<i32> {
@@ -74,6 +75,17 @@ pub fn mix(window: Int, paths: [(Int, Int)]) -> (List<i32>, List<i32>) {
   (copy source[1000..21_000], second)
 }
 
+pub fn tone(amplitude: F64, period: Int, size: Int) -> List<i32> {
+  List.filled_by(size, at => {
+    height = amplitude * (tau * F64(at) / F64(period)).sin()
+    i32(height.round().to_int() else panic("it's finite"))
+  })
+}
+
+pub fn plus(a: [i32], b: [i32]) -> List<i32> {
+  List.filled_by(min(a.size, b.size), i => a[i] + b[i])
+}
+
 pub fn with_gaps(samples: [i32], is_missing: fn(Int) -> Bool) -> List<i32?> {
   List.filled_by(samples.size, at => if is_missing(at) { none } else { some(samples[at]) })
 }
@@ -81,6 +93,7 @@ pub fn with_gaps(samples: [i32], is_missing: fn(Int) -> Bool) -> List<i32?> {
 expect draws(1, 2) == [48_271, 182_605_794]
 expect even_noise(1, 3) == [-753, -463, 512]
 expect slow(1, 2, window: 16) == [-2232, -2318]
+expect tone(10_000.0, 16, 3) == [0, 3827, 7071]
 expect noisy(16, 4)[..3] == [-4256, -2022, -2666]
 
 expect SlowEcho { seed: 1, window: 3000, delay: 300, loudness: 50 }.streams(1)
