@@ -1,6 +1,7 @@
 // A stream that repeats can cancel in every block but those with gaps. That mustn't make an echo.
 
 import lags { Autocorrelator, Correlator, Settings }
+import random
 import ./signals { even_noise, plus, tone, with_gaps }
 
 const usual = Settings { max_delay: 1000 }
@@ -60,4 +61,41 @@ test "a real echo is found under a loud tone, with a gap in each stream" {
   source = even_noise(1, size + 640)
   first = with_gaps(plus(source[640..], tone(10_000.0, 16, size)), at => at == 5000)
   expect_only_echo(fed(first, with_gaps(source, at => at == 5320)), 640, resolution: 64)
+}
+
+// A few lone gaps that are close together, or short dropouts at regular times.
+fn drawn_gaps(edit rng: random.Rng, length: Int) -> List<Bool> {
+  if rng.chance(0.5) {
+    lone = List.filled_by(rng.between(1, 3), _ => 500 + rng.below(100))
+    return List.filled_by(length, at => lone.has(at))
+  }
+
+  (spacing, start, dropped) = (16 * rng.between(5, 10), rng.below(160), rng.between(1, 3))
+  List.filled_by(length, at => (start + at) % spacing < dropped)
+}
+
+test "gaps give tones no echo that they don't have, and leave one that they do" (seed: u32) {
+  set_time_limit(120s)
+  settings = Settings { max_delay: 100, delays_per_level: 8, min_pairs: 80, min_strength: 0.5 }
+  var rng = random.new(seed)
+  length = 1600
+  (first_gaps, second_gaps) = (drawn_gaps(edit rng, length), drawn_gaps(edit rng, length))
+  var periods = [4, 8, 16]
+  rng.shuffle(edit periods)
+  hum = tone(10_000.0, periods[0], length)
+  first = with_gaps(hum, at => first_gaps[at])
+  second = with_gaps(tone(10_000.0, periods[1], length), at => second_gaps[at])
+  expect_no_echo(fed(first, second, settings))
+
+  // A tone echoes itself, but not in blocks that hold whole periods of it.
+  var alone = Autocorrelator.new(settings)
+  for sample in first { alone.add(sample) }
+  expect alone.echoes() is :found(own) and own.all(echo => echo.point.resolution < periods[0])
+
+  delay = 16 * rng.between(1, 6)
+  source = even_noise(rng.between(1, 1 << 30), length + delay).map(sample => 8 * sample)
+  humming = with_gaps(plus(source[delay..], hum), at => first_gaps[at])
+  expect fed(humming, with_gaps(source[..length], at => second_gaps[at]), settings).best_delay()
+      is :found(point)
+    and point.delay == delay
 }
