@@ -6,12 +6,12 @@ None.
 ## Rules that must always hold
 1. At the finest level, my product sums and pair counts are exactly what a direct calculation gives.
 2. A missing sample costs me only the pairs that it's in. It's never read as a zero, never shifts the samples after it, and never makes the samples beside it count for more.
-3. I'm never told a best delay unless it has enough pairs, clears my threshold, and stands out by its margin on both sides.
+3. I'm never told a best delay unless it has enough pairs, clears my threshold, isn't put down to gaps, and stands out by its margin on both sides.
 4. A constant stream is reported as having no defined correlation, and never gets a number.
 5. A correlation is always between -1 and 1, however large my samples are.
 6. Memory grows with the logarithm of the longest delay, and not at all with the number of samples.
 7. My forgetting time never passes over a delay at which some level has enough pairs and a correlation.
-8. Every echo that I'm told of has enough pairs, clears my threshold, and stands out on both sides, upright or inverted.
+8. Every echo that I'm told of has enough pairs, clears my threshold, isn't put down to gaps, and stands out on both sides, upright or inverted.
 9. No echo is listed twice, and none is left out: every peak is listed, or is the same echo as one that is.
 10. If I'm told a best delay, that very point is in the list of echoes.
 11. With a noise of 0, my corrected curve and forgetting time are exactly the plain ones.
@@ -24,6 +24,7 @@ None.
 - The mean of a block with gaps is rounded to a multiple of 1 / scale, and its variance to one of 1 / scale². The scale is 16,384 × √width, rounded down to a power of two, or the width if that's more.
 - A pair of blocks weighs as much as its thinner side, even though that costs a sparse record with a burst the delays that fit inside the burst.
 - The threshold is on the strength of the averages. Among the points that clear it, the highest correlation wins, even against a stronger, longer echo.
+- A point that's put down to gaps keeps its correlation and strength. It can still be a neighbor, let a peak stand out, and judge a forgetting time. A strength of 0 is never put down to gaps.
 - A mirror image shows on the curve, and can be listed as an inverted echo, but is never the best delay.
 - If delays tie for best, the finer one wins, then the shorter, and then the positive one.
 - A best delay needs a neighbor one step to either side, on its own level, that has enough pairs and a correlation that's no higher than its own. Without a correlation, a neighbor can't show that the curve falls away.

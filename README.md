@@ -123,17 +123,20 @@ The finest level pairs single samples. Each level above it pairs averages of blo
 | `pairs` | How many pairs of finished blocks the point rests on. If their weights are uneven, it's the number of equal ones that they're worth: (sum of weights)² / (sum of weights²), rounded. |
 | `correlation` | How well single samples agree, from -1 to 1. It's on one scale across the curve, so plot this. |
 | `strength` | How well the blocks' averages agree, from -1 to 1. A sharp echo at a long delay is faint in `correlation`, and shows here. |
+| `is_from_gaps` | Whether that strength is put down to missing samples. Such a point is never a best delay or an echo. |
 
 At the finest level, both numbers are Pearson's correlation of the pairs that are present. Both are none where either stream is constant over the pairs. A block with gaps has the average of the samples that it has, to within 1/10,000 of their standard deviation, so small counts need no scaling. A pair of blocks weighs as much as the number of samples on its thinner side, so a nearly empty block counts for little.
 
-The best delay is the point with the highest `correlation`, of those that have `min_pairs` and `min_strength`. Every level offers its short delays too, so one that noise hides at the finest level is still found, at a coarser resolution.
+A stream that repeats can cancel within its blocks, so that only its gaps move their averages. So **where either stream cancels, a point is put down to gaps unless its pairs of full blocks alone have at least half its strength,** with the same sign. A stream cancels if its averages have less than half the variance that white noise would give them, which is its samples' variance / `resolution`. The rule is the same for one stream or two.
+
+The best delay is the point with the highest `correlation`, of those that have `min_pairs` and `min_strength` and aren't put down to gaps. Every level offers its short delays too, so one that noise hides at the finest level is still found, at a coarser resolution.
 
 It also has to stand out. A point's margin is 5 × (1 − `strength`²) / √`pairs`. It stands out if its level has a point at a lower delay, and one at a higher delay, whose strengths are each below its own by at least that margin. Those two need `min_pairs` pairs and a correlation, and may be any number of steps away, even beyond delay 0. A point that doesn't stand out, or may only be on the slope up to a peak, gives way to a nearby one of the next level (see NOTES.md). If none will do, the answer is `:out_of_reach`.
 
 The forgetting time rests on every level too. Each delay after 0 is judged by the finest point at exactly that delay, of any level, that has `min_pairs` pairs and a correlation. A delay with no such point is passed over. With no gaps, those points are the curve's own.
 
 ## Reading an echo
-Any point of any level is a peak if it passes what a best delay must: `min_pairs`, `min_strength`, two neighbors that are no higher, and standing out on both sides. A point with a negative strength is judged with every sign turned, and such a peak is inverted. One stream has only the delays from 0 up, so 0 is never its echo.
+Any point of any level is a peak if it passes what a best delay must: `min_pairs`, `min_strength`, not being put down to gaps, two neighbors that are no higher, and standing out on both sides. A point with a negative strength is judged with every sign turned, and such a peak is inverted. One stream has only the delays from 0 up, so 0 is never its echo.
 
 Most echoes make a peak on several levels, and each is listed once: by the best delay if that's one of them, or else by the peak whose `correlation` is farthest from 0. NOTES.md says when two peaks are the same echo.
 
@@ -161,6 +164,7 @@ If the variance is above 0 but no more than `noise`², both calls return `:all_n
 - **Several echoes share the strength,** so finding them all can take a lower `min_strength`, which lets in more chance peaks.
 - **Echoes within a step or two of each other can merge, or cancel.** The steps are longer at long delays.
 - **A stream that repeats or rings can have an echo at every half period,** inverted and upright by turns.
+- **Echoes that gaps make up can't always be told from real ones.** That takes pairs of full blocks. Where nearly every block has a gap, a real echo is lost if a stream cancels, as it does under a loud hum, and a few full pairs can let a made-up one through by chance. One also gets through if the dropouts are so long that neither stream cancels. More delays a level give shorter blocks, which may fit between the gaps.
 - **An echo's `estimate` is no error bar.** It only places the top of the measured curve between its steps, and noise can move that top.
 - **A forgetting `time` is no finer than the points that it rests on.** If few samples are present, those are coarse ones, so `after` and `by` are far apart, and each blends the delays around it.
 - **The noise that you allow for has to be unrelated from one sample to the next.** Noise that drifts, or that the sensor smooths, has a memory of its own, which is taken for the signal's.
@@ -174,11 +178,11 @@ With that `max_delay`, an hour of paired samples took 1.3 s, in under 1 MB (benc
 ## What's proved
 These hold for any samples, gaps and settings, in every call that returns.
 - **Exact sums.** For one stream or two, at every delay of the finest level, the product sums and pair counts equal a direct calculation (direct.stet). Missing samples are left out pair by pair.
-- **Points.** At every level, a point's `pairs`, and the whole-number covariance and variances behind its `correlation` and `strength`, equal a direct calculation over the blocks' rounded averages and their weights (measured.stet). At the finest level, `pairs` is the count that `exact_sums` gives. A point has no correlation exactly when one of its streams has a variance of 0 there. A curve's points are in order of delay.
+- **Points.** At every level, a point's `pairs`, and the whole-number covariance and variances behind its `correlation` and `strength`, equal a direct calculation over the blocks' rounded averages and their weights (measured.stet). So does whether it's put down to gaps. At the finest level, `pairs` is the count that `exact_sums` gives. A point has no correlation exactly when one of its streams has a variance of 0 there. A curve's points are in order of delay.
 - **Rounding** moves a block's average by at most 1/10,000 of its samples' standard deviation.
 - **Constant streams.** If a stream's samples are all equal, no point has a correlation or a strength, and no best delay, list of echoes or forgetting time is given.
 - **The range.** Before it's rounded to a float, each correlation and strength is between -1 and 1.
-- **The best delay** is a measured point with at least `min_pairs` pairs and `min_strength` strength, and it stands out by its margin on both sides. Both of its neighbors have `min_pairs` pairs, and neither has a higher correlation. It's chosen from every delay of every level, or a reason is given, by exactly the rules above and in NOTES.md. If it takes the place of the highest qualifying point, it's less than twice its own resolution from that one.
+- **The best delay** is a measured point with at least `min_pairs` pairs and `min_strength` strength. It isn't put down to gaps, and it stands out by its margin on both sides. Both of its neighbors have `min_pairs` pairs, and neither has a higher correlation. It's chosen from every delay of every level, or a reason is given, by exactly the rules above and in NOTES.md. If it takes the place of the highest qualifying point, it's less than twice its own resolution from that one.
 - **Every echo** is a measured point that passes the same tests, with its signs turned if it's inverted. Its `estimate` is the formula in NOTES.md. For one stream, its delay is above 0.
 - **The list of echoes** never has two peaks that NOTES.md calls the same echo. Every peak of every level is listed, or is the same echo as a listed one whose turn came first. If there's a best delay, that very point is listed. The list is in order of delay, and the finer first. The answer is `:constant` or `:too_few_pairs` exactly where the best delay is, or for one stream, the forgetting time.
 - **The forgetting time** judges every delay after 0 at which some level has `min_pairs` pairs and a correlation, by the finest such point. It's found exactly when one of those has fallen to 1/e. `by` is the first that has, `after` is the judged delay before it (or else 0), and `time` is on the straight line between them. If none has, `longer_than` gives the last judged delay.
@@ -202,6 +206,6 @@ The rest is only tested:
 - That a stream with no gaps has the forgetting time that its curve alone gives.
 - That rounding never puts a forgetting `time` outside its crossing.
 - That an echo's `estimate` is within half a step of its delay.
-- That gaps don't give white noise a delay that it doesn't have.
+- That gaps don't give white noise a delay that it doesn't have, and that lone gaps and short dropouts don't give tones one.
 - That known echoes are found, from a millisecond to an hour, and that known memories are measured.
 - The default settings, and exactly where `Full` begins.

@@ -9,7 +9,7 @@ pub type BestDelay =
   | constant
   // No delay that has a correlation has min_pairs pairs.
   | too_few_pairs
-  // No delay that has min_pairs pairs reaches min_strength.
+  // No delay that has min_pairs pairs reaches min_strength, unless by gaps.
   | too_weak
   // The best lies at the edge of the delays that have min_pairs pairs, on a slope, or where the
   // curve is too flat, so the real peak may be elsewhere. It takes more samples or a longer
@@ -121,6 +121,7 @@ fn is_just_above(point: Point, below: Point) -> Bool {
 
 pub fn qualifies(point: Point, settings: Settings) -> Bool {
   is_trusted(point, settings)
+    and not point.is_from_gaps
     and point.strength is some(strength)
     and strength >= settings.min_strength
 }
@@ -145,6 +146,7 @@ fn why_none_qualifies(points: [Point], settings: Settings) -> BestDelay {
 pub spec fn is_convincing(point: Point, settings: Settings) -> Bool {
   point.correlation is not none
     and point.pairs >= settings.min_pairs
+    and not point.is_from_gaps
     and point.strength is some(strength)
     and strength >= settings.min_strength
 }

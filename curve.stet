@@ -7,15 +7,16 @@ import big { Integer }
 import ./averages { averages }
 import ./direction { Direction }
 import ./measured {
-  average_variance, describes, effective_pairs, is_bounded, is_measured, is_mirror, is_ratio,
-  is_variance, sample_variance, shared_variance,
+  average_variance, describes, effective_pairs, has_half_strength, is_at_lag, is_bounded,
+  is_canceled, is_due_to_gaps, is_measured, is_mirror, is_ratio, is_variance, sample_variance,
+  shared_variance,
 }
 import ./moments { Moments }
 import ./proofs/bounded { pairs_are_bounded }
 import ./settings { Settings }
 import ./stream { Stream }
 import ./tally { PairSums, totals_match }
-import ./totals { pair_totals, whole_totals }
+import ./totals { whole_totals }
 
 pub type Resolution = Int where it >= 1
 pub type Correlation = F64 where -1.0 <= it <= 1.0
@@ -35,6 +36,9 @@ pub data Point {
   // How well the averages agree, from -1 to 1. A sharp echo at a long delay is diluted in
   // `correlation` by the delays around it, but stays strong here. It's none when that is.
   strength: Correlation?,
+  // Whether the strength is put down to missing samples, and not to the streams. Such a point is
+  // never a best delay or an echo.
+  is_from_gaps: Bool = false,
 }
 
 // Whether a conclusion may rest on this point.
@@ -74,7 +78,7 @@ pub fn measure(direction: Direction, earlier: Stream, later: Stream) -> List<Poi
         lag,
       )
       proof pairs_are_bounded(earlier.history, later.history, width, lag)
-      point = point_at(lag, 1 << level, sums)
+      point = point_at(lag, 1 << level, sums, tally.without_gapped(lag, sums))
       proof at_lag(point, lag, earlier.history, later.history)
       points.push(point)
     }
@@ -127,14 +131,14 @@ pub fn variance_of(samples: Stream) -> Variance {
     else panic("a stream that varies has samples, and a variance below 2^62")
 }
 
-fn point_at(lag: Int, resolution: Resolution, sums: PairSums) -> Point {
+fn point_at(lag: Int, resolution: Resolution, sums: PairSums, gapless: PairSums) -> Point {
   proved require is_bounded(sums.exact())
   claim result.delay == lag * resolution and result.resolution == resolution
   claim describes(result, sums.exact())
+  claim result.is_from_gaps == is_due_to_gaps(sums.exact(), gapless.exact(), resolution)
 
-  PairSums { products, earlier, later } = sums
-  shared = covariance(later.weight, products, earlier.sum, later.sum)
-  prove shared.value() == shared_variance(sums.exact())
+  PairSums { earlier, later, .. } = sums
+  shared = covariance_of_pairs(sums)
   correlation = normalized(shared, variance_of_samples(earlier), variance_of_samples(later))
 
   // Samples can vary while their averages don't, and then the averages show no agreement.
@@ -142,7 +146,38 @@ fn point_at(lag: Int, resolution: Resolution, sums: PairSums) -> Point {
     normalized(shared, variance_of_averages(earlier), variance_of_averages(later)) else 0.0
   })
 
-  Point { delay: lag * resolution, resolution, pairs: pairs_worth(later), correlation, strength }
+  // Where a stream cancels, a gap can move a block's average more than the stream itself does.
+  // Elsewhere it's left alone, or a lone pulse would lose its echo to a gap beside it.
+  is_from_gaps = not shared.is_zero()
+    and (cancels(earlier, resolution) or cancels(later, resolution))
+    and not keeps_half_strength(gapless, sums)
+
+  pairs = pairs_worth(later)
+  Point { delay: lag * resolution, resolution, pairs, correlation, strength, is_from_gaps }
+}
+
+// Whether the averages have less than half the variance that white noise would give them.
+fn cancels(moments: Moments, resolution: Resolution) -> Bool {
+  claim result == is_canceled(moments.exact(), resolution)
+
+  variance_of_averages(moments).mul_int(2 * resolution).compare(variance_of_samples(moments)) < 0
+}
+
+// Whether some of the pairs have at least half the strength of them all, with the same sign.
+fn keeps_half_strength(part: PairSums, all: PairSums) -> Bool {
+  claim result == has_half_strength(part.exact(), all.exact())
+
+  (kept, shared) = (covariance_of_pairs(part), covariance_of_pairs(all))
+  kept.mul(shared).compare(Integer.from_int(0)) > 0
+    and cross_multiplied(kept, all).mul_int(4).compare(cross_multiplied(shared, part)) >= 0
+}
+
+// The numerator of one strength's square, times the denominator of another's.
+fn cross_multiplied(shared: Integer, other: PairSums) -> Integer {
+  spec variances = average_variance(other.earlier.exact()) * average_variance(other.later.exact())
+  claim result.value() == shared.value() * shared.value() * variances
+
+  shared.mul(shared).mul(variance_of_averages(other.earlier).mul(variance_of_averages(other.later)))
 }
 
 // A few heavy pairs outweigh many light ones, and mustn't pass for that many.
@@ -153,6 +188,12 @@ fn pairs_worth(moments: Moments) -> Int {
   pairs = i128(moments.weight).mul_div(moments.weight, moments.weight_squares, :half_even)
     else panic("it's at most the number of pairs")
   Int(pairs)
+}
+
+fn covariance_of_pairs(sums: PairSums) -> Integer {
+  claim result.value() == shared_variance(sums.exact())
+
+  covariance(sums.later.weight, sums.products, sums.earlier.sum, sums.later.sum)
 }
 
 fn variance_of_averages(moments: Moments) -> Integer {
@@ -236,7 +277,7 @@ proof fn at_lag(point: Point, lag: Int, earlier: [i32?], later: [i32?]) {
   spec width = point.resolution
 
   require lag >= 0, point.delay == lag * width
-  require describes(point, pair_totals(averages(earlier, width), averages(later, width), lag))
+  require is_at_lag(point, averages(earlier, width), averages(later, width), lag)
 
   claim is_measured(point, earlier, later)
 }

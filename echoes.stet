@@ -158,9 +158,10 @@ spec fn spans(peak: Point, delay: Int, points: [Point], settings: Settings) -> B
   }
 }
 
-// Whether a point has enough pairs and clears the threshold, whichever its sign.
+// Whether a point has enough pairs and clears the threshold, whichever its sign, and not by gaps.
 pub spec fn is_strong(point: Point, settings: Settings) -> Bool {
   point.pairs >= settings.min_pairs
+    and not point.is_from_gaps
     and point.strength is some(strength)
     and strength.abs() >= settings.min_strength
 }

@@ -152,6 +152,7 @@ pub fn Correlator.best_delay(self) -> BestDelay {
   claim if result is :found(point) {
     is_measured(point, @first.history, @second.history)
       and point.pairs >= @settings.min_pairs
+      and not point.is_from_gaps
       and point.strength is some(strength)
       and strength >= @settings.min_strength
   }

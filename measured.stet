@@ -1,10 +1,10 @@
 // What a point has to say about the samples, by the direct calculation. It's only there for claims.
 
 import big { Integer }
-import ./averages { averages, rounded, sum_of, sum_of_squares }
+import ./averages { Average, averages, rounded, sum_of, sum_of_squares }
 import ./curve { Point }
 import ./direct { pairs_at, present_count }
-import ./totals { PairTotals, Totals, finest_totals, pair_totals }
+import ./totals { PairTotals, Totals, finest_totals, gapless_totals, pair_totals }
 
 // Whether a point is the one that these two streams have at its delay and resolution.
 pub spec fn is_measured(point: Point, first: [i32?], second: [i32?]) -> Bool {
@@ -15,10 +15,17 @@ pub spec fn is_measured(point: Point, first: [i32?], second: [i32?]) -> Bool {
   seconds = averages(second, point.resolution)
   point.delay % point.resolution == 0
     and if point.delay >= 0 {
-      describes(point, pair_totals(firsts, seconds, lag))
+      is_at_lag(point, firsts, seconds, lag)
     } else {
-      describes(point, pair_totals(seconds, firsts, lag))
+      is_at_lag(point, seconds, firsts, lag)
     }
+}
+
+pub spec fn is_at_lag(point: Point, earlier: [Average], later: [Average], lag: Int) -> Bool {
+  paired = pair_totals(earlier, later, lag)
+  gapless = gapless_totals(earlier, later, point.resolution, lag)
+  describes(point, paired)
+    and point.is_from_gaps == is_due_to_gaps(paired, gapless, point.resolution)
 }
 
 pub spec fn describes(point: Point, paired: PairTotals) -> Bool {
@@ -37,6 +44,27 @@ pub spec fn describes(point: Point, paired: PairTotals) -> Bool {
   variances = average_variance(x) * average_variance(y)
   is_ratio(correlation, shared, sample_variance(x) * sample_variance(y))
     and if variances == 0 { strength == 0.0 } else { is_ratio(strength, shared, variances) }
+}
+
+// Whether a stream cancels within its blocks, and the strength needs the pairs that have gaps.
+pub spec fn is_due_to_gaps(all: PairTotals, gapless: PairTotals, width: Int) -> Bool {
+  opaque
+
+  (is_canceled(all.earlier, width) or is_canceled(all.later, width))
+    and shared_variance(all) != 0
+    and not has_half_strength(gapless, all)
+}
+
+pub spec fn is_canceled(of: Totals, width: Int) -> Bool {
+  2 * width * average_variance(of) < sample_variance(of)
+}
+
+// A strength's square is shared^2 / variances, so half of a strength has a quarter of that.
+pub spec fn has_half_strength(part: PairTotals, all: PairTotals) -> Bool {
+  (kept, shared) = (shared_variance(part), shared_variance(all))
+  kept * shared > 0
+    and 4 * (kept * kept * (average_variance(all.earlier) * average_variance(all.later)))
+      >= shared * shared * (average_variance(part.earlier) * average_variance(part.later))
 }
 
 // Kish's formula, for how many pairs of equal weight these are worth.

@@ -28,8 +28,9 @@ pub data Moments {
   spread: Wide = Wide {},
 }
 
-// Adds a reading at the weight of a full block.
-pub fn Moments.add(edit self, reading: Reading, width: Int) { @add_lost(reading, width, weight: 0) }
+pub fn Moments.add(edit self, reading: Reading, weight: Int) {
+  @add_lost(reading, width: weight, weight: 0)
+}
 
 // Adds what a reading loses by having this weight, and not that of a full block.
 pub fn Moments.add_lost(edit self, reading: Reading, width: Int, weight: Int) {

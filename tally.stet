@@ -12,8 +12,8 @@ import big { Integer }
 import ./averages { Average }
 import ./direct { without_last }
 import ./line { Line, newest_are_waiting }
-import ./moments { Moments }
-import ./totals { PairTotals, lost, pair_totals, plain_products, totals }
+import ./moments { Moments, Reading }
+import ./totals { PairTotals, gapless_totals, lost, pair_totals, plain_products, totals }
 import ./wide { Wide }
 
 // Each list is indexed by the lag.
@@ -23,10 +23,19 @@ pub type Tally {
   lost_products: List<Wide>,
   lost_earlier: List<Moments>,
   lost_later: List<Moments>,
+  gapped: List<GappedSums>,
 }
   where lost_products.size == products.size
     and lost_earlier.size == products.size
     and lost_later.size == products.size
+    and gapped.size == products.size
+
+// The weighted sums over just the pairs in which a block has a gap.
+data GappedSums {
+  products: Wide = Wide {},
+  earlier: Moments = Moments {},
+  later: Moments = Moments {},
+}
 
 // The weighted sums over the pairs at one lag in which both readings were present.
 pub data PairSums { products: Integer, earlier: Moments, later: Moments }
@@ -43,6 +52,7 @@ pub fn Tally.new(size: Size) -> Tally {
     lost_products: List.filled(size, Wide {}),
     lost_earlier: List.filled(size, Moments {}),
     lost_later: List.filled(size, Moments {}),
+    gapped: List.filled(size, GappedSums {}),
   }
 }
 
@@ -59,12 +69,30 @@ pub fn Tally.add(edit self, earlier: Line, later: Line) {
   width = later.width
   if now.count == width and not earlier.has_gap() { return }
   for lag, reading in past {
+    invariant every done in 0..lag {
+      @follows_at(done, old self, past[done].exact(), now.exact(), width)
+    }
+
+    invariant @lost_products[lag..] == (old @lost_products)[lag..]
+    invariant @lost_earlier[lag..] == (old @lost_earlier)[lag..]
+    invariant @lost_later[lag..] == (old @lost_later)[lag..]
+    invariant @gapped[lag..] == (old @gapped)[lag..]
+
     weight = min(reading.count, now.count)
     if weight == width { continue }
     @lost_products[lag].add(i128(reading.value) * now.value, width - weight)
     @lost_earlier[lag].add_lost(reading, width, weight)
     @lost_later[lag].add_lost(now, width, weight)
+    if weight != 0 { @gapped[lag].add(reading, now, weight) }
   }
+}
+
+fn GappedSums.add(edit self, earlier: Reading, later: Reading, weight: Int) {
+  claim @exact() == (old self).exact().with_pair(earlier.exact(), later.exact(), weight)
+
+  @products.add(i128(earlier.value) * later.value, weight)
+  @earlier.add(earlier, weight)
+  @later.add(later, weight)
 }
 
 // This is only for the finest level, where each pair weighs 1.
@@ -96,10 +124,31 @@ pub fn Tally.sums(self, earlier: Line, later: Line) -> List<PairSums> {
   sums
 }
 
+// Takes the pairs in which a block has a gap out of a lag's sums.
+pub fn Tally.without_gapped(self, lag: Int, all: PairSums) -> PairSums {
+  require 0 <= lag < @products.size
+  claim result.exact() == all.exact().minus(@gapped_at(lag))
+
+  gapped = @gapped[lag]
+  PairSums {
+    products: all.products.sub(gapped.products.integer()),
+    earlier: all.earlier.without(gapped.earlier),
+    later: all.later.without(gapped.later),
+  }
+}
+
 pub spec fn Tally.size(self) -> Size { @products.size }
 
 pub spec fn PairSums.exact(self) -> PairTotals {
   PairTotals { products: @products.value(), earlier: @earlier.exact(), later: @later.exact() }
+}
+
+spec fn GappedSums.exact(self) -> PairTotals {
+  PairTotals { products: @products.exact(), earlier: @earlier.exact(), later: @later.exact() }
+}
+
+pub spec fn Tally.gapped_at(self, lag: Int) -> PairTotals {
+  if 0 <= lag < @gapped.size { @gapped[lag].exact() } else { PairTotals {} }
 }
 
 pub spec fn Tally.totals_at(self, lag: Int, earlier: Line, later: Line) -> PairTotals {
@@ -138,6 +187,8 @@ spec fn Tally.follows_at(
     and @lost_earlier[lag].exact()
       == before.lost_earlier[lag].exact().plus(lost(partner, width, weight))
     and @lost_later[lag].exact() == before.lost_later[lag].exact().plus(lost(now, width, weight))
+    and @gapped_at(lag)
+      == before.gapped_at(lag).with_pair(partner, now, if weight == width { 0 } else { weight })
 }
 
 // Whether this is the tally of lines that have had these averages.
@@ -152,6 +203,7 @@ spec fn Tally.matches_at(self, lag: Int, earlier: [Average], later: [Average], w
     and @products[lag] * width - @lost_products[lag].exact() == paired.products
     and totals(earlier, width, lag).minus(@lost_earlier[lag].exact()) == paired.earlier
     and totals(later, width, 0).minus(@lost_later[lag].exact()) == paired.later
+    and paired.minus(@gapped_at(lag)) == gapless_totals(earlier, later, width, lag)
 }
 
 // A tally that had seen all but the last averages has seen them all, once it has followed the
@@ -184,6 +236,8 @@ pub proof fn totals_match(
   require earlier_line.width == later_line.width, tally.has_seen(earlier, later, later_line.width)
   require 0 <= lag < earlier_line.size == tally.products.size
   claim tally.totals_at(lag, earlier_line, later_line) == pair_totals(earlier, later, lag)
+  claim pair_totals(earlier, later, lag).minus(tally.gapped_at(lag))
+    == gapless_totals(earlier, later, later_line.width, lag)
 
   newest_are_waiting(earlier_line, earlier, lag)
 }

@@ -62,6 +62,22 @@ pub spec data PairTotals {
   later: Totals = Totals {},
 }
 
+pub spec fn PairTotals.with_pair(self, x: Average, y: Average, weight: Int) -> PairTotals {
+  PairTotals {
+    products: @products + x.value * y.value * weight,
+    earlier: @earlier.plus(weighted(x, weight)),
+    later: @later.plus(weighted(y, weight)),
+  }
+}
+
+pub spec fn PairTotals.minus(self, part: PairTotals) -> PairTotals {
+  PairTotals {
+    products: @products - part.products,
+    earlier: @earlier.minus(part.earlier),
+    later: @later.minus(part.later),
+  }
+}
+
 // The totals over each later item and its partner from `lag` before. A pair weighs as much as the
 // number of samples on its thinner side.
 pub spec fn pair_totals(earlier: [Average], later: [Average], lag: Int) -> PairTotals {
@@ -71,12 +87,23 @@ pub spec fn pair_totals(earlier: [Average], later: [Average], lag: Int) -> PairT
   before = pair_totals(without_last(earlier), without_last(later), lag)
   x = from_end(earlier, lag)
   y = from_end(later, 0)
-  weight = min(x.count, y.count)
-  PairTotals {
-    products: before.products + x.value * y.value * weight,
-    earlier: before.earlier.plus(weighted(x, weight)),
-    later: before.later.plus(weighted(y, weight)),
-  }
+  before.with_pair(x, y, min(x.count, y.count))
+}
+
+// The same, over just the pairs in which both blocks are full.
+pub spec fn gapless_totals(
+  earlier: [Average],
+  later: [Average],
+  width: Int,
+  lag: Int,
+) -> PairTotals {
+  decreases later.size
+
+  if later.size == 0 { return PairTotals {} }
+  before = gapless_totals(without_last(earlier), without_last(later), width, lag)
+  x = from_end(earlier, lag)
+  y = from_end(later, 0)
+  if min(x.count, y.count) == width { before.with_pair(x, y, width) } else { before }
 }
 
 // The sum of the same pairs' products, without their weights.

@@ -202,7 +202,9 @@ test "by a direct calculation, a named delay qualifies and no other beats it" (s
     for delay in -4 * resolution..=4 * resolution by resolution {
       here = direct.expected(samples, delay, resolution)
       if here.correlation is some(correlation) and here.strength is some(strength) {
-        if here.pairs >= 6 and strength >= min_strength {
+        if here.pairs >= 6
+            and strength >= min_strength
+            and direct.is_from_gaps(samples, delay, resolution) != true {
           qualified.push((delay, resolution, correlation))
         }
       }

@@ -20,6 +20,10 @@ fn expect_direct_curve(samples: [Samples], settings: Settings = four_per_level) 
     expect point.pairs == expected.pairs
     expect direct.agree(point.correlation, expected.correlation)
     expect direct.agree(point.strength, expected.strength)
+    if direct.is_from_gaps(samples, point.delay, point.resolution) is some(is_from_gaps) {
+      expect point.is_from_gaps == is_from_gaps
+    }
+
     if point.correlation is some(correlation) and point.strength is some(strength) {
       expect correlation.abs() <= strength.abs() <= 1.0
     }

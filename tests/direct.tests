@@ -26,14 +26,21 @@ fn blocks(stream: [i32?], width: Int) -> List<List<Int>> {
   })
 }
 
-pub data Expected { pairs: Int, correlation: F64? = none, strength: F64? = none }
+pub data Expected {
+  pairs: Int,
+  correlation: F64? = none,
+  strength: F64? = none,
+  // The share of a stream's variance that its averages have, for the one where that's less.
+  averaged_share: F64 = 0.0,
+}
 
-// What the curve should show at a delay. At a resolution of 1, both numbers are Pearson's.
-pub fn expected(samples: [Samples], delay: Int, resolution: Int) -> Expected {
+// What the curve should show at a delay. At a resolution of 1, both numbers are Pearson's. A block
+// is left out if it has fewer than `least` samples.
+pub fn expected(samples: [Samples], delay: Int, resolution: Int, least: Int = 1) -> Expected {
   seconds = blocks(samples.map(both => both.second), resolution)
   var xs = List<List<Int>>(), ys = List<List<Int>>(), weight_squares = 0
   for at, x in blocks(samples.map(both => both.first), resolution) {
-    if seconds.get(at + delay / resolution) is some(y) and not x.is_empty() and not y.is_empty() {
+    if seconds.get(at + delay / resolution) is some(y) and x.size >= least and y.size >= least {
       // A pair of blocks is listed once for each sample on its thinner side.
       weight = min(x.size, y.size)
       weight_squares += weight * weight
@@ -55,7 +62,19 @@ pub fn expected(samples: [Samples], delay: Int, resolution: Int) -> Expected {
     pairs,
     correlation: shared / ((x_variance + x_hidden) * (y_variance + y_hidden)).sqrt(),
     strength: if shared == 0.0 { 0.0 } else { shared / (x_variance * y_variance).sqrt() },
+    averaged_share: min(x_variance / (x_variance + x_hidden), y_variance / (y_variance + y_hidden)),
   }
+}
+
+// Whether a point is put down to gaps, or none if it's too near a tie for floats to tell.
+pub fn is_from_gaps(samples: [Samples], delay: Int, resolution: Int) -> Bool? {
+  all = expected(samples, delay, resolution)
+  strength = all.strength else return false
+  against_white = all.averaged_share * F64(resolution)
+  if agree(against_white, 0.5) or agree(strength, 0.0) { return none }
+  if against_white > 0.5 { return false }
+  kept = (expected(samples, delay, resolution, least: resolution).strength else 0.0) / strength
+  if agree(kept, 0.5) { none } else { kept < 0.5 }
 }
 
 // The mean squared distance of the samples that are present from their mean.

@@ -9,6 +9,7 @@ fn candidate(point: Point, points: [Point], settings: Settings) -> Candidate? {
   strength = sign * (try point.strength)
   own = sign * (try point.correlation)
   if point.pairs < settings.min_pairs or strength < settings.min_strength { return none }
+  if point.is_from_gaps { return none }
 
   step = point.resolution
   level = points.filter(other => other.resolution == step and other.pairs >= settings.min_pairs)

@@ -63,6 +63,13 @@ test "a real echo is found under a loud tone, with a gap in each stream" {
   expect_only_echo(fed(first, with_gaps(source, at => at == 5320)), 640, resolution: 64)
 }
 
+test "a lone pulse keeps its echo, though a sample in its block is missing" {
+  pulse = List.filled_by(size + 640, at => i32(if 5000 <= at < 5020 { 6000 } else { 0 }))
+  first = with_gaps(plus(pulse[640..], even_noise(1, size)), at => at == 4355)
+  second = with_gaps(plus(pulse, even_noise(777, size)), at => at == 5010)
+  expect_only_echo(fed(first, second), 640, resolution: 64)
+}
+
 // A few lone gaps that are close together, or short dropouts at regular times.
 fn drawn_gaps(edit rng: random.Rng, length: Int) -> List<Bool> {
   if rng.chance(0.5) {
