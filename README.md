@@ -178,7 +178,7 @@ With that `max_delay`, an hour of paired samples took 1.3 s, in under 1 MB (benc
 ## What's proved
 These hold for any samples, gaps and settings, in every call that returns.
 - **Exact sums.** For one stream or two, at every delay of the finest level, the product sums and pair counts equal a direct calculation (direct.stet). Missing samples are left out pair by pair.
-- **Points.** At every level, a point's `pairs`, and the whole-number covariance and variances behind its `correlation` and `strength`, equal a direct calculation over the blocks' rounded averages and their weights (measured.stet). So does whether it's put down to gaps. At the finest level, `pairs` is the count that `exact_sums` gives. A point has no correlation exactly when one of its streams has a variance of 0 there. A curve's points are in order of delay.
+- **Points.** At every level, a point's `pairs`, and the whole-number covariance and variances behind its `correlation` and `strength`, equal a direct calculation over the blocks' rounded averages and their weights (measured.stet). So does whether it's put down to gaps, which it never is if the streams have none. At the finest level, `pairs` is the count that `exact_sums` gives. A point has no correlation exactly when one of its streams has a variance of 0 there. A curve's points are in order of delay.
 - **Rounding** moves a block's average by at most 1/10,000 of its samples' standard deviation.
 - **Constant streams.** If a stream's samples are all equal, no point has a correlation or a strength, and no best delay, list of echoes or forgetting time is given.
 - **The range.** Before it's rounded to a float, each correlation and strength is between -1 and 1.
