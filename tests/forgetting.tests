@@ -73,6 +73,36 @@ test "a sparse stream's time rests on the coarser levels' short delays" {
     and (crossing.time.to_fixed(2)[..], crossing.after, crossing.by) == expected
 }
 
+test "a stream that's logged in bursts gets no time from between them" {
+  set_time_limit(120s)
+  max_delay = each(500, 1000)
+  var correlator = Autocorrelator.new(Settings { max_delay })
+  for at, sample in slow(1, 2_000_000, window: 16) {
+    correlator.add(if at % 1000 < 10 { sample } else { none })
+  }
+
+  :corrected(corrected) =
+    correlator.corrected_forgetting_time(100.0) else panic("it isn't all noise")
+  for time in [correlator.forgetting_time(), corrected] {
+    if max_delay == 500 {
+      expect time == :longer_than(9)
+    } else {
+      expect time is :found(crossing) and (crossing.after, crossing.by) == (9, 960)
+    }
+  }
+}
+
+test "a stream has a list of echoes even if its time passes over every delay" {
+  // Blocks of 16 pair these samples at delay 16, but no two of them are less than 20 apart.
+  var correlator = Autocorrelator.new(Settings { max_delay: 200 })
+  for at, sample in noise(1, 200_000) {
+    correlator.add(if at % 1024 == 0 or at % 1024 == 20 + at / 1024 % 12 { sample } else { none })
+  }
+
+  expect correlator.echoes() == :found([])
+  expect correlator.forgetting_time() == :too_few_pairs
+}
+
 test "a stream with no gaps has its time from the finest level that reaches it" {
   expect time_of(slow(1, 20_000, window: 16)) is :found(crossing)
     and crossing.time.to_fixed(2) == "10.33"
