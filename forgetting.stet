@@ -73,6 +73,19 @@ pub spec fn passes_over_none(answer: ForgettingTime, points: [Point], settings: 
   }
 }
 
+// Whether the curve has pairs at each delay after 0 that an answer names.
+pub spec fn names_only_paired(answer: ForgettingTime, shown: [Point]) -> Bool {
+  every point in shown {
+    if point.delay > 0 and point.pairs == 0 {
+      match answer {
+        :found(crossing) => point.delay != crossing.after and point.delay != crossing.by
+        :longer_than(longest) => point.delay != longest
+        :constant | :too_few_pairs => true
+      }
+    }
+  }
+}
+
 // The whole rule. It shares nothing with the code above, not even the number 1/e.
 pub spec fn is_forgetting_time(
   answer: ForgettingTime,

@@ -12,7 +12,7 @@ import ./curve {
 import ./direct { is_constant, pair_count, pairs_at, product_sum }
 import ./direction { Direction }
 import ./echoes { is_echo_list, is_strong, list_echoes }
-import ./forgetting { is_forgetting_time, never_earlier, passes_over_none }
+import ./forgetting { is_forgetting_time, names_only_paired, never_earlier, passes_over_none }
 import ./measured { is_measured }
 import ./proofs/constant { constant_has_no_variance, constant_is_undefined }
 import ./sensor { are_corrected, corrected, is_all_noise, share_of, signal_share }
@@ -290,6 +290,7 @@ pub fn Autocorrelator.curve(self) -> List<Point> {
 pub fn Autocorrelator.forgetting_time(self) -> ForgettingTime {
   claim is_forgetting_time(result, @all_points(), @settings)
   claim passes_over_none(result, @all_points(), @settings)
+  claim names_only_paired(result, @curve())
   claim if result is :found(crossing) { 0 <= crossing.after < crossing.by }
   claim if is_constant(@samples.history) { result is :constant | :too_few_pairs } by {
     constant_is_undefined(@all_points(), @samples.history, @samples.history)
@@ -329,6 +330,7 @@ pub fn Autocorrelator.corrected_forgetting_time(self, noise: Noise) -> Corrected
   }
 
   claim if result is :corrected(time) { passes_over_none(time, @all_points(), @settings) }
+  claim if result is :corrected(time) { names_only_paired(time, @curve()) }
   claim if noise == 0.0 or is_constant(@samples.history) {
     result is :corrected(time) and identical(time, @forgetting_time())
   } by {

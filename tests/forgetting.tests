@@ -120,12 +120,12 @@ test "a constant or short stream has no forgetting time" {
   expect time_of(noise(5, each(0, 1, 150))) == :too_few_pairs
 }
 
-// The correlation of the finest level that has enough pairs at a delay. It's for four delays to a
-// level, and a max_delay of 20.
+// The correlation of the finest level that has enough pairs at a delay, unless the finest of all
+// has none. It's for four delays to a level, and a max_delay of 20.
 fn judged(samples: [Samples], delay: Int, min_pairs: Int) -> F64? {
-  for resolution in [1, 2, 4, 8] {
-    if delay % resolution != 0 or delay > 4 * resolution { continue }
+  for at, resolution in [1, 2, 4, 8].filter(step => delay % step == 0 and delay <= 4 * step) {
     here = direct.expected(samples, delay, resolution)
+    if at == 0 and here.pairs == 0 { return none }
     if here.pairs >= min_pairs and here.correlation is not none { return here.correlation }
   }
 
@@ -178,4 +178,21 @@ test "by a direct calculation, the time rests on each delay that any level can j
   }
 
   expect_direct_time(correlator.forgetting_time(), samples, settings.min_pairs)
+}
+
+test "by a direct calculation, neither time rests on a delay between bursts" (seed: u32) {
+  set_time_limit(120s)
+  settings = Settings { max_delay: 20, delays_per_level: 4, min_pairs: 3 }
+  var correlator = Autocorrelator.new(settings), rng = random.new(seed), samples = List<Samples>()
+  (burst, spacing) = (rng.between(1, 4), rng.between(5, 40))
+  for at, sample in drifting(seed, 400, F64(rng.between(1, 60))) {
+    kept: i32? = if at % spacing < burst { sample } else { none }
+    samples.push(Samples { first: kept, second: kept })
+    correlator.add(kept)
+  }
+
+  expect_direct_time(correlator.forgetting_time(), samples, settings.min_pairs)
+  allowed = direct.variance(samples.map(both => both.first)).sqrt() / 2.0
+  :corrected(time) = correlator.corrected_forgetting_time(allowed) else panic("it isn't all noise")
+  expect_direct_time(time, samples, settings.min_pairs, allowed)
 }
