@@ -10,7 +10,7 @@ None.
 4. A constant stream is reported as having no defined correlation, and never gets a number.
 5. A correlation is always between -1 and 1, however large my samples are.
 6. Memory grows with the logarithm of the longest delay, and not at all with the number of samples.
-7. My forgetting time never passes over a delay at which some level has enough pairs and a correlation.
+7. My forgetting time never passes over a delay at which some level has enough pairs and a correlation, unless the curve has a point with 0 pairs there. Then it always does, on every level, and so does the corrected time.
 8. Every echo that I'm told of has enough pairs, clears my threshold, isn't put down to gaps, and stands out on both sides, upright or inverted.
 9. No echo is listed twice, and none is left out: every peak is listed, or is the same echo as one that is.
 10. If I'm told a best delay, that very point is in the list of echoes.
@@ -35,7 +35,7 @@ None.
 - A point with a negative strength is judged with the sign of every correlation and strength turned, and such a peak is inverted. Any other is upright, even with a strength of 0.
 - A peak's span is the delays strictly between the nearest point on each side that lets it stand out. Two peaks are the same echo if both are upright or both inverted, and either one's delay is in the other's span.
 - Peaks are taken in turn: first the best delay, if two streams have one, and then by correlation, farthest from 0 first, with ties as for the best delay. Each is listed, unless it's the same echo as one that's already listed.
-- The echoes are constant or have too few pairs where the best delay says so, or for one stream the forgetting time. Otherwise they're a list, which may be empty, in order of delay, and the finer first at equal delays.
+- The echoes are constant or have too few pairs only where no point has enough pairs and a correlation. Otherwise they're a list, which may be empty, in order of delay, and the finer first at equal delays.
 - An echo's estimate is delay + resolution × (later − earlier) / (2 × (own − lower)), from its own correlation and its neighbors', turned if it's inverted. If all three are equal, it's the delay.
 - A sensor's noise is a standard deviation in the samples' units, and is any finite number from 0 up. The signal's share is 1 − noise² / variance, where the variance is the mean squared distance from their mean of all the samples that are present.
 - A corrected answer divides each correlation after delay 0, at every level, by the signal's share, and changes nothing else. The quotient stops at -1 and 1, in the curve and in the forgetting time. With no samples, or a variance of 0, it's the plain answer.

@@ -133,7 +133,7 @@ The best delay is the point with the highest `correlation`, of those that have `
 
 It also has to stand out. A point's margin is 5 × (1 − `strength`²) / √`pairs`. It stands out if its level has a point at a lower delay, and one at a higher delay, whose strengths are each below its own by at least that margin. Those two need `min_pairs` pairs and a correlation, and may be any number of steps away, even beyond delay 0. A point that doesn't stand out, or may only be on the slope up to a peak, gives way to a nearby one of the next level (see NOTES.md). If none will do, the answer is `:out_of_reach`.
 
-The forgetting time rests on every level too. Each delay after 0 is judged by the finest point at exactly that delay, of any level, that has `min_pairs` pairs and a correlation. A delay with no such point is passed over. With no gaps, those points are the curve's own.
+The forgetting time rests on every level too. Each delay after 0 is judged by the finest point at exactly that delay, of any level, that has `min_pairs` pairs and a correlation. A delay with no such point is passed over, and so is one at which the curve has a point with 0 pairs. With no gaps, those points are the curve's own.
 
 ## Reading an echo
 Any point of any level is a peak if it passes what a best delay must: `min_pairs`, `min_strength`, not being put down to gaps, two neighbors that are no higher, and standing out on both sides. A point with a negative strength is judged with every sign turned, and such a peak is inverted. One stream has only the delays from 0 up, so 0 is never its echo.
@@ -145,7 +145,7 @@ Most echoes make a peak on several levels, and each is listed once: by the best 
 | `point` | The peak, with its true signs, so an inverted echo's `correlation` and `strength` are negative. |
 | `estimate` | Its delay between the steps, from how its neighbors' correlations compare. It's never more than half a `resolution` from the point's `delay`. |
 
-The answer is `:constant` or `:too_few_pairs` where the best delay is, or for one stream, where the forgetting time is.
+The answer is `:constant` if no point has a correlation, though one has two pairs. Otherwise it's `:too_few_pairs` until some point has `min_pairs` pairs and a correlation, which for one stream has to be after delay 0.
 
 ## Allowing for noise
 `noise` is a standard deviation in the samples' own units. Its type, `Noise`, is any finite number from 0 up, so check a figure from outside with `Noise.of`. You can pass a different one each time, and carry on adding samples.
@@ -167,6 +167,7 @@ If the variance is above 0 but no more than `noise`², both calls return `:all_n
 - **Echoes that gaps make up can't always be told from real ones.** That takes pairs of full blocks. Where nearly every block has a gap, a real echo is lost if a stream cancels, as it does under a loud hum, and a few full pairs can let a made-up one through by chance. One also gets through if the dropouts are so long that neither stream cancels. More delays a level give shorter blocks, which may fit between the gaps.
 - **An echo's `estimate` is no error bar.** It only places the top of the measured curve between its steps, and noise can move that top.
 - **A forgetting `time` is no finer than the points that it rests on.** If few samples are present, those are coarse ones, so `after` and `by` are far apart, and each blends the delays around it.
+- **Across a stretch where the curve has no pairs, only a crossing's two ends mean anything, and not its `time`.** A stream that forgets in 10.1, logged for the first 10 of every 1000 samples, crosses somewhere between 9 and 960.
 - **The noise that you allow for has to be unrelated from one sample to the next.** Noise that drifts, or that the sensor smooths, has a memory of its own, which is taken for the signal's.
 - **A corrected answer is only as good as your figure for the noise.** With noise as strong as the signal, a figure that's 5% off moves the time by about 10%. A corrected curve that stays at 1 after delay 0 suggests that the figure is too high.
 - **If your stream has only every kth sample, pass just those samples,** and multiply the time by k. With `none` between them, a coarse point can put the time too early, or too late, since its pairs of samples aren't at its own delay.
@@ -184,14 +185,14 @@ These hold for any samples, gaps and settings, in every call that returns.
 - **The range.** Before it's rounded to a float, each correlation and strength is between -1 and 1.
 - **The best delay** is a measured point with at least `min_pairs` pairs and `min_strength` strength. It isn't put down to gaps, and it stands out by its margin on both sides. Both of its neighbors have `min_pairs` pairs, and neither has a higher correlation. It's chosen from every delay of every level, or a reason is given, by exactly the rules above and in NOTES.md. If it takes the place of the highest qualifying point, it's less than twice its own resolution from that one.
 - **Every echo** is a measured point that passes the same tests, with its signs turned if it's inverted. Its `estimate` is the formula in NOTES.md. For one stream, its delay is above 0.
-- **The list of echoes** never has two peaks that NOTES.md calls the same echo. Every peak of every level is listed, or is the same echo as a listed one whose turn came first. If there's a best delay, that very point is listed. The list is in order of delay, and the finer first. The answer is `:constant` or `:too_few_pairs` exactly where the best delay is, or for one stream, the forgetting time.
-- **The forgetting time** judges every delay after 0 at which some level has `min_pairs` pairs and a correlation, by the finest such point. It's found exactly when one of those has fallen to 1/e. `by` is the first that has, `after` is the judged delay before it (or else 0), and `time` is on the straight line between them. If none has, `longer_than` gives the last judged delay.
+- **The list of echoes** never has two peaks that NOTES.md calls the same echo. Every peak of every level is listed, or is the same echo as a listed one whose turn came first. If there's a best delay, that very point is listed. The list is in order of delay, and the finer first. The answer is `:constant` or `:too_few_pairs` exactly where "Reading an echo" says.
+- **The forgetting time** judges every delay after 0 at which some level has `min_pairs` pairs and a correlation, by the finest such point, but passes over those where the curve has 0 pairs. It's found exactly when one of those has fallen to 1/e. `by` is the first that has, `after` is the judged delay before it (or else 0), and `time` is on the straight line between them. If none has, `longer_than` gives the last judged delay.
 - **The corrected answers** follow the rules under "Allowing for noise", including when a stream is all noise. The whole numbers behind the variance equal a direct calculation over the samples that are present. With a noise of 0, or an empty or constant stream, both answers are exactly the plain ones. Allowing for noise never makes a crossing where there was none, or makes its `by` earlier. Its `time` can still be earlier, within the same crossing.
 - **Memory.** The levels reach a step past `max_delay`. There are at most 1 + log2(`max_delay`) of them, each of at most `delays_per_level` + 1 delays in each direction, and `add` allocates no memory.
 - **`add`** never fails with `Full` in the first 2^33 samples, and changes nothing when it fails.
 
 So the answers are proved to follow from the measured points. That they're your streams' true delay or memory isn't proved, and with gaps they can be far off (REVIEWS.md has the cases):
-- **Regular bursts.** If samples come only in short bursts, a forgetting time can be many times too long, a best delay can be wrong, and one path can be listed as two echoes.
+- **Regular bursts.** If samples come only in short bursts, a best delay can be wrong, and one path can be listed as two echoes.
 
 Margins, estimates, times and corrections are proved as worked out in floats, with their rounding.
 

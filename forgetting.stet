@@ -2,7 +2,7 @@
 
 part proofs/forgetting
 
-import ./curve { Point, is_reliable, is_trusted, is_undefined, shows_constant }
+import ./curve { Point, is_paired, is_reliable, is_trusted, is_undefined, shows_constant }
 import ./sensor { Share, are_corrected, divided }
 import ./settings { Settings }
 
@@ -139,3 +139,15 @@ spec fn is_crossing(crossing: Crossing, points: [Point], settings: Settings) -> 
 }
 
 spec fn one_over_e() -> F64 { 1.0 / 2.718281828459045 }
+
+// An answer names only the delays of the points that it was given.
+pub proof fn names_its_points(
+  answer: ForgettingTime,
+  points: [Point],
+  shown: [Point],
+  settings: Settings,
+) {
+  require is_forgetting_time(answer, points, settings)
+  require every point in points { is_paired(point.delay, shown) }
+  claim names_only_paired(answer, shown)
+}

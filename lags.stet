@@ -7,12 +7,15 @@ pub module
 
 import ./best { is_best_delay, is_local_best, stands_out }
 import ./curve {
-  has_both_ways, has_lags, is_in_order, is_spaced, measure, mirrored, sharpest, variance_of,
+  has_both_ways, has_lags, is_in_order, is_paired, is_reliable, is_spaced, is_trusted, is_undefined,
+  measure, mirrored, sharpest, shows_constant, variance_of, without_unpaired,
 }
 import ./direct { is_constant, pair_count, pairs_at, product_sum }
 import ./direction { Direction }
 import ./echoes { is_echo_list, is_strong, list_echoes }
-import ./forgetting { is_forgetting_time, names_only_paired, never_earlier, passes_over_none }
+import ./forgetting {
+  is_forgetting_time, names_its_points, names_only_paired, never_earlier, passes_over_none,
+}
 import ./measured { is_measured }
 import ./proofs/constant { constant_has_no_variance, constant_is_undefined }
 import ./sensor { are_corrected, corrected, is_all_noise, share_of, signal_share }
@@ -286,17 +289,18 @@ pub fn Autocorrelator.curve(self) -> List<Point> {
 
 // Returns the delay at which the correlation first falls to 1/e, or the reason that there's none.
 //
-// A delay that has too few pairs on the curve can still be judged by a coarser level.
+// A delay that has too few pairs on the curve can still be judged by a coarser level, unless it
+// has none at all.
 pub fn Autocorrelator.forgetting_time(self) -> ForgettingTime {
-  claim is_forgetting_time(result, @all_points(), @settings)
-  claim passes_over_none(result, @all_points(), @settings)
+  claim is_forgetting_time(result, @paired_points(), @settings)
+  claim passes_over_none(result, @paired_points(), @settings)
   claim names_only_paired(result, @curve())
   claim if result is :found(crossing) { 0 <= crossing.after < crossing.by }
   claim if is_constant(@samples.history) { result is :constant | :too_few_pairs } by {
     constant_is_undefined(@all_points(), @samples.history, @samples.history)
   }
 
-  forgetting.forgetting_time(@all_points(), @settings)
+  forgetting.forgetting_time(@paired_points(), @settings)
 }
 
 // Returns the curve that the stream would have without a sensor's noise, which has to be unrelated
@@ -324,12 +328,12 @@ pub fn Autocorrelator.corrected_forgetting_time(self, noise: Noise) -> Corrected
   claim (result is :all_noise) == is_all_noise(variance, noise)
   claim if result is :corrected(time) {
     any points: List<Point> {
-      are_corrected(points, @all_points(), share_of(variance, noise))
+      are_corrected(points, @paired_points(), share_of(variance, noise))
         and is_forgetting_time(time, points, @settings)
     }
   }
 
-  claim if result is :corrected(time) { passes_over_none(time, @all_points(), @settings) }
+  claim if result is :corrected(time) { passes_over_none(time, @paired_points(), @settings) }
   claim if result is :corrected(time) { names_only_paired(time, @curve()) }
   claim if noise == 0.0 or is_constant(@samples.history) {
     result is :corrected(time) and identical(time, @forgetting_time())
@@ -343,20 +347,22 @@ pub fn Autocorrelator.corrected_forgetting_time(self, noise: Noise) -> Corrected
   }
 
   share = signal_share(variance_of(@samples), noise) else return :all_noise
-  points = corrected(@all_points(), share)
+  points = corrected(@paired_points(), share)
   time = forgetting.forgetting_time(points, @settings)
-  proof never_earlier(time, @forgetting_time(), points, @all_points(), share, @settings)
+  proof never_earlier(time, @forgetting_time(), points, @paired_points(), share, @settings)
+  proof names_its_points(time, points, @curve(), @settings)
   :corrected(time)
 }
 
 // Returns each delay after 0 at which the stream echoes itself, upright or inverted, or the reason
 // that there's no list.
 pub fn Autocorrelator.echoes(self) -> Echoes {
-  claim match @forgetting_time() {
-    :found(_) | :longer_than(_) =>
-      result is :found(list) and is_echo_list(list, @all_points(), none, @settings)
-    :constant => result is :constant
-    :too_few_pairs => result is :too_few_pairs
+  claim if @all_points().any(point => point.delay > 0 and is_reliable(point, @settings)) {
+    result is :found(list) and is_echo_list(list, @all_points(), none, @settings)
+  } else if is_undefined(@all_points()) {
+    result is :constant
+  } else {
+    result is :too_few_pairs
   }
 
   claim if result is :found(list) {
@@ -367,14 +373,25 @@ pub fn Autocorrelator.echoes(self) -> Echoes {
     }
   }
 
-  claim if is_constant(@samples.history) { result is :constant | :too_few_pairs }
+  claim if is_constant(@samples.history) { result is :constant | :too_few_pairs } by {
+    constant_is_undefined(@all_points(), @samples.history, @samples.history)
+  }
 
   points = @all_points()
-  match forgetting.forgetting_time(points, @settings) {
-    :found(_) | :longer_than(_) => :found(list_echoes(points, none, @settings))
-    :constant => :constant
-    :too_few_pairs => :too_few_pairs
+  if shows_constant(points) { return :constant }
+  if not points.any(point => point.delay > 0 and is_trusted(point, @settings)) {
+    return :too_few_pairs
   }
+
+  :found(list_echoes(points, none, @settings))
+}
+
+// The points that a forgetting time may rest on.
+fn Autocorrelator.paired_points(self) -> List<Point> {
+  claim identical(result, @all_points().filter(point => is_paired(point.delay, @curve())))
+
+  points = @all_points()
+  without_unpaired(points, sharpest(points))
 }
 
 // Every delay of every level.
