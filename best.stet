@@ -182,6 +182,16 @@ pub spec fn is_well_below(point: Point, best: Point, settings: Settings) -> Bool
     and top - low >= 5.0 * (1.0 - top * top) / F64(best.pairs).sqrt()
 }
 
+// Whether each direction has a point at or beyond max_delay with enough pairs.
+pub spec fn has_looked_everywhere(points: [Point], settings: Settings) -> Bool {
+  (any point in points {
+    point.delay >= settings.max_delay and point.pairs >= settings.min_pairs
+  })
+    and any point in points {
+      -point.delay >= settings.max_delay and point.pairs >= settings.min_pairs
+    }
+}
+
 // The whole rule, as README.md and NOTES.md give it. It shares nothing with the code above.
 pub spec fn is_best_delay(answer: BestDelay, points: [Point], settings: Settings) -> Bool {
   if highest(points, settings) is some(top) {

@@ -5,7 +5,7 @@
 
 pub module
 
-import ./best { is_best_delay, is_local_best, stands_out }
+import ./best { has_looked_everywhere, is_best_delay, is_local_best, stands_out }
 import ./curve {
   has_both_ways, has_lags, is_in_order, is_paired, is_reliable, is_spaced, is_trusted, is_undefined,
   measure, mirrored, sharpest, shows_constant, variance_of, without_unpaired,
@@ -150,6 +150,7 @@ pub fn Correlator.curve(self) -> List<Point> {
 // point that's found may be a coarser one than the curve has for its delay.
 pub fn Correlator.best_delay(self) -> BestDelay {
   claim is_best_delay(result, @all_points(), @settings)
+  claim if result is :too_weak { has_looked_everywhere(@all_points(), @settings) }
   claim if result is :found(point) { is_local_best(point, @all_points(), @settings) }
   claim if result is :found(point) { stands_out(point, @all_points(), @settings) }
   claim if result is :found(point) {

@@ -1,6 +1,7 @@
 // Streams are only too weak once every delay that was asked for has had its chance.
 
 import lags { Correlator, Settings }
+import random
 import ./signals { even_noise }
 
 fn fed(first: [i32], second: [i32], pairs: Int) -> Correlator {
@@ -31,4 +32,28 @@ test "an early list of echoes isn't held back with the best delay" {
     and echo.point.delay == 5
     and echo.point.strength == -1.0
   expect correlator.best_delay() == :too_few_pairs
+}
+
+test "an exact copy within max_delay is never too weak, however early it's asked about" (
+  seed: u32,
+) {
+  set_time_limit(120s)
+  var rng = random.new(seed)
+
+  // An echo that's halfway between two steps still clears this by five standard deviations.
+  settings = Settings {
+    max_delay: rng.between(1, 30),
+    delays_per_level: rng.between(4, 9),
+    min_strength: 0.15,
+  }
+
+  delay = rng.between(-settings.max_delay, settings.max_delay)
+  source = even_noise(rng.between(1, 1 << 30), 1500)
+  var correlator = Correlator.new(settings)
+  for at in 0..1400 {
+    correlator.add(source[at + max(delay, 0)], source[at + max(-delay, 0)])
+    if rng.chance(0.01) { expect correlator.best_delay() != :too_weak }
+  }
+
+  expect correlator.best_delay() is :found(_) | :out_of_reach
 }
