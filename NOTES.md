@@ -17,6 +17,7 @@ None.
 11. With a noise of 0, my corrected curve and forgetting time are exactly the plain ones.
 12. Allowing for noise never makes my forgetting time's crossing end at an earlier delay.
 13. Multiplying a stream's samples by a positive whole number never moves a plain correlation by more than 0.001, with or without gaps.
+14. I'm never told that streams are too weak before `max_delay` has been reached with enough pairs, both ways.
 
 ## Other rules
 - A sample is a 32-bit whole number, or missing.
@@ -30,6 +31,7 @@ None.
 - A best delay needs a neighbor one step to either side, on its own level, that has enough pairs and a correlation that's no higher than its own. Without a correlation, a neighbor can't show that the curve falls away.
 - An equal strength is never "below" a peak, even one whose margin is 0. So two ramps, whose strength is 1 at every delay, have no best delay and no echoes.
 - If the best point lacks such a neighbor, as the last delay of a level and a point on a slope do, or doesn't stand out, the best qualifying point of the next level takes its place, of those at most one of that level's steps away. That repeats until a point has both neighbors and stands out. If there's none to take its place, the delay is out of reach.
+- A point of any level can show that `max_delay` has been reached. It needs enough pairs, but no correlation.
 - The forgetting time draws its straight line across the delays that it passes over, and from 1 at delay 0 if it passes over all before the crossing.
 - Any point of any level is a peak if it passes what a best delay must. One that fails is dropped, and nothing takes its place. For one stream, only the delays from 0 up exist, so 0 is never a peak.
 - A point with a negative strength is judged with the sign of every correlation and strength turned, and such a peak is inverted. Any other is upright, even with a strength of 0.

@@ -133,6 +133,8 @@ The best delay is the point with the highest `correlation`, of those that have `
 
 It also has to stand out. A point's margin is 5 × (1 − `strength`²) / √`pairs`. It stands out if its level has a point at a lower delay, and one at a higher delay, whose strengths are each below its own by at least that margin. Those two need `min_pairs` pairs and a correlation, and may be any number of steps away, even beyond delay 0. A point that doesn't stand out, or may only be on the slope up to a peak, gives way to a nearby one of the next level (see NOTES.md). If none will do, the answer is `:out_of_reach`.
 
+If no point is strong enough, the answer is `:too_few_pairs` until each direction has a point at or beyond `max_delay` with `min_pairs` pairs. Only then is it `:too_weak`.
+
 The forgetting time rests on every level too. Each delay after 0 is judged by the finest point at exactly that delay, of any level, that has `min_pairs` pairs and a correlation. A delay with no such point is passed over, and so is one at which the curve has a point with 0 pairs. With no gaps, those points are the curve's own.
 
 ## Reading an echo
@@ -155,7 +157,7 @@ The signal's share is 1 − `noise`² / variance, where the variance is that of 
 If the variance is above 0 but no more than `noise`², both calls return `:all_noise`. With no samples, or a variance of 0, they give the plain answers.
 
 ## Limits
-- **Long delays need long streams.** With the defaults, a delay can be named once the streams are 10 to 20 times as long as it is.
+- **Long delays need long streams.** With the defaults, a delay can be named once the streams are 10 to 20 times as long as it is. It takes as long, for `max_delay`, to be told `:too_weak`, and if gaps leave no pairs that far apart, the answer stays `:too_few_pairs`.
 - **`:out_of_reach` can mean that the curve is too flat,** and not only that the delay is too long. A longer `max_delay` gives the curve more room to fall.
 - **Few pairs make the margin wide.** At a strength of 0.5, it's 0.04 for 10,000 pairs, 0.31 for 150 and 0.84 for 20. So with a low `min_pairs`, a real echo may not stand out.
 - **The thresholds and the margin aren't a test of significance.** Unrelated streams that drift slowly can agree by chance, unless they're many times longer than their forgetting times. A trend counts as memory too. If in doubt, pass each sample's difference from the one before. That has a cost: in a stream that doesn't drift, it can hide a long echo.
@@ -183,7 +185,7 @@ These hold for any samples, gaps and settings, in every call that returns.
 - **Rounding** moves a block's average by at most 1/10,000 of its samples' standard deviation.
 - **Constant streams.** If a stream's samples are all equal, no point has a correlation or a strength, and no best delay, list of echoes or forgetting time is given.
 - **The range.** Before it's rounded to a float, each correlation and strength is between -1 and 1.
-- **The best delay** is a measured point with at least `min_pairs` pairs and `min_strength` strength. It isn't put down to gaps, and it stands out by its margin on both sides. Both of its neighbors have `min_pairs` pairs, and neither has a higher correlation. It's chosen from every delay of every level, or a reason is given, by exactly the rules above and in NOTES.md. If it takes the place of the highest qualifying point, it's less than twice its own resolution from that one.
+- **The best delay** is a measured point with at least `min_pairs` pairs and `min_strength` strength. It isn't put down to gaps, and it stands out by its margin on both sides. Both of its neighbors have `min_pairs` pairs, and neither has a higher correlation. It's chosen from every delay of every level, or a reason is given, by exactly the rules above and in NOTES.md. If it takes the place of the highest qualifying point, it's less than twice its own resolution from that one. The answer is never `:too_weak` before each direction has a point at or beyond `max_delay` with `min_pairs` pairs.
 - **Every echo** is a measured point that passes the same tests, with its signs turned if it's inverted. Its `estimate` is the formula in NOTES.md. For one stream, its delay is above 0.
 - **The list of echoes** never has two peaks that NOTES.md calls the same echo. Every peak of every level is listed, or is the same echo as a listed one whose turn came first. If there's a best delay, that very point is listed. The list is in order of delay, and the finer first. The answer is `:constant` or `:too_few_pairs` exactly where "Reading an echo" says.
 - **The forgetting time** judges every delay after 0 at which some level has `min_pairs` pairs and a correlation, by the finest such point, but passes over those where the curve has 0 pairs. It's found exactly when one of those has fallen to 1/e. `by` is the first that has, `after` is the judged delay before it (or else 0), and `time` is on the straight line between them. If none has, `longer_than` gives the last judged delay.

@@ -7,7 +7,8 @@ pub type BestDelay =
   | found(Point)
   // A stream never changes where it has partners, so no correlation is defined.
   | constant
-  // No delay that has a correlation has min_pairs pairs.
+  // No delay that has a correlation has min_pairs pairs, or none is strong enough so far, and
+  // max_delay hasn't been reached with min_pairs pairs, both ways.
   | too_few_pairs
   // No delay that has min_pairs pairs reaches min_strength, unless by gaps.
   | too_weak
@@ -139,7 +140,15 @@ pub fn beats(a: Point, b: Point) -> Bool {
 
 fn why_none_qualifies(points: [Point], settings: Settings) -> BestDelay {
   if shows_constant(points) { return :constant }
-  if points.any(point => is_trusted(point, settings)) { :too_weak } else { :too_few_pairs }
+  can_tell =
+    points.any(point => is_trusted(point, settings)) and reaches_max_delay(points, settings)
+  if can_tell { :too_weak } else { :too_few_pairs }
+}
+
+fn reaches_max_delay(points: [Point], settings: Settings) -> Bool {
+  ready = points.filter(point => point.pairs >= settings.min_pairs)
+  ready.any(point => point.delay >= settings.max_delay)
+    and ready.any(point => point.delay <= -settings.max_delay)
 }
 
 // The spec's rule for a delay that may be named.
@@ -200,6 +209,7 @@ pub spec fn is_best_delay(answer: BestDelay, points: [Point], settings: Settings
   }
 
   if is_undefined(points) { return answer is :constant }
+  if not has_looked_everywhere(points, settings) { return answer is :too_few_pairs }
   if any point in points { is_reliable(point, settings) } { return answer is :too_weak }
   answer is :too_few_pairs
 }

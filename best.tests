@@ -107,3 +107,14 @@ test "a point that takes a bump's place has to stand out too" {
   peak = strong(12, 4, 0.6)
   expect best_delay(bumps + with_neighbors(peak), wanted) == :found(peak)
 }
+
+test "being too weak takes enough pairs at or beyond max_delay, on each side" {
+  side = each(-1, 1)
+  others = [weak(0, 1), weak(-100 * side, 4)]
+  far = weak(100 * side, 4)
+  enough = each(far, weak(104 * side, 8), Point { ..far, correlation: none, strength: none })
+  expect best_delay(others + [enough], wanted) == :too_weak
+
+  lacking = each(Point { ..far, pairs: 9 }, weak(99 * side, 1))
+  expect best_delay(others + [lacking], wanted) == :too_few_pairs
+}

@@ -182,7 +182,11 @@ pub fn Correlator.echoes(self) -> Echoes {
     :too_weak | :out_of_reach =>
       result is :found(list) and is_echo_list(list, @all_points(), none, @settings)
     :constant => result is :constant
-    :too_few_pairs => result is :too_few_pairs
+    :too_few_pairs => if @all_points().any(point => is_reliable(point, @settings)) {
+      result is :found(list) and is_echo_list(list, @all_points(), none, @settings)
+    } else {
+      result is :too_few_pairs
+    }
   }
 
   claim if @best_delay() is :found(point) {
@@ -197,14 +201,17 @@ pub fn Correlator.echoes(self) -> Echoes {
 
   claim if is_constant(@first.history) or is_constant(@second.history) {
     result is :constant | :too_few_pairs
+  } by {
+    constant_is_undefined(@all_points(), @first.history, @second.history)
   }
 
   points = @all_points()
   match best.best_delay(points, @settings) {
     :found(point) => :found(list_echoes(points, point, @settings))
-    :too_weak | :out_of_reach => :found(list_echoes(points, none, @settings))
     :constant => :constant
-    :too_few_pairs => :too_few_pairs
+    // The best delay waits for max_delay to have enough pairs, but the list doesn't.
+    :too_few_pairs if not points.any(point => is_trusted(point, @settings)) => :too_few_pairs
+    :too_few_pairs | :too_weak | :out_of_reach => :found(list_echoes(points, none, @settings))
   }
 }
 

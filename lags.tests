@@ -1,6 +1,6 @@
 import random
 import ./stream { skip_to }
-import ./tests/plain_echoes { expected_echoes }
+import ./tests/plain_echoes { expected_answer }
 
 test "a full correlator refuses a sample, and stays as it was" {
   var correlator = Correlator.new(Settings { max_delay: 3_600_000 })
@@ -68,17 +68,8 @@ test "the echoes of drawn streams are those that a plain calculation lists" (see
   }
 
   named: Point? = if two.best_delay() is :found(point) { point } else { none }
-  expect two.echoes() == match two.best_delay() {
-    :constant => Echoes.constant
-    :too_few_pairs => :too_few_pairs
-    else => :found(expected_echoes(two.all_points(), named, wanted))
-  }
-
-  expect one.echoes() == match one.forgetting_time() {
-    :constant => Echoes.constant
-    :too_few_pairs => :too_few_pairs
-    else => :found(expected_echoes(one.all_points(), none, wanted))
-  }
+  expect two.echoes() == expected_answer(two.all_points(), named, wanted, is_one_stream: false)
+  expect one.echoes() == expected_answer(one.all_points(), none, wanted, is_one_stream: true)
 
   for answer in [one.echoes(), two.echoes()] {
     :found(listed) = answer else continue

@@ -71,9 +71,10 @@ test "noise that averages away doesn't pass a short delay off as a long one" {
 
 test "unrelated streams and mirror images have no best delay" {
   settings = Settings { max_delay: 1000 }
-  source = noise(8, 3000)
-  expect best_of(source, noise(9, 3000), settings) == :too_weak
-  expect best_of(source, source.map(sample => -sample), settings) == :too_weak
+  (size, reason) = each((3000, BestDelay.too_few_pairs), (11_000, BestDelay.too_weak))
+  source = noise(8, size)
+  expect best_of(source, noise(9, size), settings) == reason
+  expect best_of(source, source.map(sample => -sample), settings) == reason
 }
 
 test "a delay is named with exactly min_pairs pairs, and not with one fewer" {
@@ -91,7 +92,7 @@ test "a delay is named with exactly min_pairs pairs, and not with one fewer" {
   if min_pairs == 17 {
     expect correlator.best_delay() is :found(point) and point.delay == -1 and point.pairs == 17
   } else {
-    expect correlator.best_delay() == :too_weak
+    expect correlator.best_delay() == :too_few_pairs
   }
 }
 

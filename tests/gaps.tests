@@ -24,8 +24,9 @@ fn survives_outage(at: Int) -> Bool { not (8000 <= at < 10_000) or at % 500 == 0
 test "the few samples that survive an outage don't make unrelated streams agree" {
   settings = Settings { max_delay: 2000 }
   seed = each(0..4)
-  expect best_with_gaps(noise(seed, 22_000), noise(seed + 4, 22_000), settings, survives_outage)
-    == :too_weak
+  (size, reason) = each((22_000, BestDelay.too_few_pairs), (26_000, BestDelay.too_weak))
+  expect best_with_gaps(noise(seed, size), noise(seed + 4, size), settings, survives_outage)
+    == reason
 }
 
 test "the few samples that survive an outage don't hide or move a perfect echo" {

@@ -1,6 +1,6 @@
 // The list of echoes, worked out slowly from the rules' words. It shares no code with the package.
 
-import lags { Echo, Point, Settings }
+import lags { Echo, Echoes, Point, Settings }
 
 data Candidate { echo: Echo, sign: F64, height: F64, span: List<Int> }
 
@@ -35,7 +35,20 @@ fn candidate(point: Point, points: [Point], settings: Settings) -> Candidate? {
   Candidate { echo, sign, height: own, span: List.filled_by(to - from - 1, at => from + 1 + at) }
 }
 
-pub fn expected_echoes(points: [Point], best: Point?, settings: Settings) -> List<Echo> {
+pub fn expected_answer(
+  points: [Point],
+  best: Point?,
+  settings: Settings,
+  is_one_stream: Bool,
+) -> Echoes {
+  defined = points.filter(point => point.correlation is not none)
+  if defined.is_empty() and points.any(point => point.pairs >= 2) { return :constant }
+  counted = defined.filter(point => not (is_one_stream and point.delay == 0))
+  if counted.all(point => point.pairs < settings.min_pairs) { return :too_few_pairs }
+  :found(expected_echoes(points, best, settings))
+}
+
+fn expected_echoes(points: [Point], best: Point?, settings: Settings) -> List<Echo> {
   var left = points.filter_map(point => candidate(point, points, settings)), echoes = List<Echo>()
   while not left.is_empty() {
     next = copy left.sorted_by(peak => {
