@@ -166,6 +166,7 @@ If the variance is above 0 but no more than `noise`², both calls return `:all_n
 - **Several echoes share the strength,** so finding them all can take a lower `min_strength`, which lets in more chance peaks.
 - **Echoes within a step or two of each other can merge, or cancel.** The steps are longer at long delays.
 - **A stream that repeats or rings can have an echo at every half period,** inverted and upright by turns.
+- **Averages can't show the delay of a signal that rings or hums.** Even an exact copy, by a single path, can then get a wrong best delay (60 for 100, or 10 for 730), be `:too_weak`, or be listed as inverted. The way out is more delays a level: with `delays_per_level` above the true delay, single samples are compared there. Time and memory grow almost in proportion, so 1024 in place of 16 makes adding 30 to 50 times slower, and takes about 20 times the memory.
 - **Echoes that gaps make up can't always be told from real ones.** That takes pairs of full blocks. Where nearly every block has a gap, a real echo is lost if a stream cancels, as it does under a loud hum, and a few full pairs can let a made-up one through by chance. One also gets through if the dropouts are so long that neither stream cancels. More delays a level give shorter blocks, which may fit between the gaps.
 - **An echo's `estimate` is no error bar.** It only places the top of the measured curve between its steps, and noise can move that top.
 - **A forgetting `time` is no finer than the points that it rests on.** If few samples are present, those are coarse ones, so `after` and `by` are far apart, and each blends the delays around it.
@@ -176,7 +177,7 @@ If the variance is above 0 but no more than `noise`², both calls return `:all_n
 - **A burst outweighs a sparse record.** At the delays that fit inside it, a stretch with every sample counts almost as if it were the whole record. If it's short, those delays have too few pairs, or agree by chance. Thin it to the usual rate.
 - **`add` fails with `Full` before a sum could overflow.** That's after 2^36 samples, or two years of milliseconds, for a `max_delay` of an hour of them, and never before 2^33.
 
-With that `max_delay`, an hour of paired samples took 1.3 s, in under 1 MB (bench/hour.stet).
+With that `max_delay`, an hour of paired samples took 0.95 s, in under 1 MB, with 1% of one stream missing (bench/hour.stet). It took 0.5 s with no gaps, and 4.3 s with 25% missing. With 1% missing and 1024 delays a level, it took 43 s and 14 MB.
 
 ## What's proved
 These hold for any samples, gaps and settings, in every call that returns.
