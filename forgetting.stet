@@ -11,11 +11,12 @@ const forgotten = 0.36787944117144233
 
 pub type ForgettingTime =
   | found(Crossing)
-  // The correlation is still above 1/e at this delay, the longest that has one and min_pairs pairs.
+  // The correlation is still above 1/e at this delay, the longest that could be judged.
   | longer_than(Int)
   // The stream never changes, so no correlation is defined.
   | constant
-  // No delay after 0 that has a correlation has min_pairs pairs.
+  // No delay after 0 can be judged. That takes a correlation and min_pairs pairs on some level, and
+  // at least one pair on the curve.
   | too_few_pairs
 
 // Where the correlation first falls to 1/e. It's above that at the delay `after`, and not at `by`.
