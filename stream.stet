@@ -3,8 +3,8 @@
 part proofs/stream
 
 import ./averages {
-  average, averages, exact_rounding, last_block, one_sample_more, rounded, scale_of, sum_of,
-  sum_of_squares, two_halves,
+  average, averages, last_block, one_sample_more, rounded, scale_of, sum_of, sum_of_squares,
+  two_halves,
 }
 import ./direct { present_count, without_last }
 import ./line { Line }
@@ -108,8 +108,6 @@ fn Block.joined(self, next: Block) -> Block {
 fn scale_at(level: Int) -> Int {
   claim if 1 <= level < 32 {
     result == scale_of(1 << level) and result == (result >> level) * (1 << level)
-  } by {
-    cases level
   }
 
   1 << max(level, 14 + level / 2)

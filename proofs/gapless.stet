@@ -1,8 +1,8 @@
 // Why nothing is put down to gaps in streams that have none.
 
-import ../averages { Average, average, averages, block_at }
+import ../averages { Average, averages }
 import ../curve { Point }
-import ../direct { present_count, without_last }
+import ../direct { without_last }
 import ../measured { is_due_to_gaps, is_measured }
 import ../totals { gapless_totals, pair_totals }
 import ./bounded { pairs_are_bounded }
@@ -32,7 +32,6 @@ proof fn keeps_its_strength(earlier: [i32?], later: [i32?], width: Int, lag: Int
   claim not is_due_to_gaps(pair_totals(xs, ys, lag), gapless_totals(xs, ys, width, lag), width)
 
   full_averages(earlier, width)
-  full_averages(later, width)
   every_pair_is_gapless(xs, ys, width, lag)
   pairs_are_bounded(earlier, later, width, lag)
 }
@@ -40,13 +39,6 @@ proof fn keeps_its_strength(earlier: [i32?], later: [i32?], width: Int, lag: Int
 proof fn full_averages(samples: [i32?], width: Int) {
   require has_no_gap(samples), width >= 1
   claim are_full(averages(samples, width), width)
-
-  prove every at in 0..samples.size / width {
-    average(block_at(samples, width, at)).count == width
-  } by {
-    prove block_at(samples, width, at).size == width
-    prove present_count(block_at(samples, width, at)) == width
-  }
 }
 
 proof fn every_pair_is_gapless(earlier: [Average], later: [Average], width: Int, lag: Int) {

@@ -40,9 +40,6 @@ proof fn none_between(block: [i32?], low: Int) {
     none_between(without_last(block), low)
     spec last = block[block.size - 1]
     spec value = Int(last else 0)
-    prove sum_of(block) == sum_of(without_last(block)) + value
-    prove sum_of_squares(block) == sum_of_squares(without_last(block)) + value * value
-    prove present_count(block) == present_count(without_last(block)) + Int(last is not none)
     prove (value - low) * (value - low - 1) >= 0
   }
 }
@@ -53,6 +50,7 @@ proof fn least_variance(count: Int, sum: Int, squares: Int, below: Int, left: In
   require squares >= (2 * below + 1) * sum - below * (below + 1) * count
   claim 2 * (squares * count - sum * sum) >= if left == 0 { 0 } else { count }
 
+  // They vary least when `left` of them are 1 more than the rest.
   prove squares * count - sum * sum >= left * (count - left)
 }
 

@@ -28,9 +28,6 @@ proof fn needs_no_rounding(sum: Int, spread: Int, count: Int, factor: Int, scale
   require count >= 1, scale == factor * count
   claim rounded(sum * scale, count) == sum * factor
   claim rounded(spread * (scale * scale), count * count) == spread * (factor * factor)
-
-  exact_rounding(sum * factor, count)
-  exact_rounding(spread * (factor * factor), count * count)
 }
 
 proof fn low_zeros(size: Int, level: Int) {
