@@ -166,7 +166,7 @@ If the variance is above 0 but no more than `noise`², both calls return `:all_n
 - **Several echoes share the strength,** so finding them all can take a lower `min_strength`, which lets in more chance peaks.
 - **Echoes within a step or two of each other can merge, or cancel.** The steps are longer at long delays.
 - **A stream that repeats or rings can have an echo at every half period,** inverted and upright by turns.
-- **Averages can't show the delay of a signal that rings or hums.** Even an exact copy, by a single path, can then get a wrong best delay (60 for 100, or 10 for 730), be `:too_weak`, or be listed as inverted. The way out is more delays a level: with `delays_per_level` above the true delay, single samples are compared there. Time and memory grow almost in proportion, so 1024 in place of 16 makes adding 30 to 50 times slower, and takes about 20 times the memory.
+- **Averages can't always show the delay of a signal that rings or hums.** Even an exact copy, by a single path, can then get a wrong best delay (60 for 100, or 10 for 730), be `:too_weak`, or be listed as inverted. The way out is more delays a level: with `delays_per_level` above the true delay, single samples are compared there. Time and memory grow almost in proportion, so 1024 in place of 16 makes adding 30 to 50 times slower, and takes about 20 times the memory.
 - **Echoes that gaps make up can't always be told from real ones.** That takes pairs of full blocks. Where nearly every block has a gap, a real echo is lost if a stream cancels, as it does under a loud hum, and a few full pairs can let a made-up one through by chance. One also gets through if the dropouts are so long that neither stream cancels. More delays a level give shorter blocks, which may fit between the gaps.
 - **An echo's `estimate` is no error bar.** It only places the top of the measured curve between its steps, and noise can move that top.
 - **A forgetting `time` is no finer than the points that it rests on.** If few samples are present, those are coarse ones, so `after` and `by` are far apart, and each blends the delays around it.
@@ -174,6 +174,7 @@ If the variance is above 0 but no more than `noise`², both calls return `:all_n
 - **The noise that you allow for has to be unrelated from one sample to the next.** Noise that drifts, or that the sensor smooths, has a memory of its own, which is taken for the signal's.
 - **A corrected answer is only as good as your figure for the noise.** With noise as strong as the signal, a figure that's 5% off moves the time by about 10%. A corrected curve that stays at 1 after delay 0 suggests that the figure is too high.
 - **If your stream has only every kth sample, pass just those samples,** and multiply the time by k. With `none` between them, a coarse point can put the time too early, or too late, since its pairs of samples aren't at its own delay.
+- **Regular bursts can mislead.** If samples come only in short bursts, a best delay can be wrong, and one path can be listed as two echoes (REVIEWS.md has the cases).
 - **A burst outweighs a sparse record.** At the delays that fit inside it, a stretch with every sample counts almost as if it were the whole record. If it's short, those delays have too few pairs, or agree by chance. Thin it to the usual rate.
 - **`add` fails with `Full` before a sum could overflow.** That's after 2^36 samples, or two years of milliseconds, for a `max_delay` of an hour of them, and never before 2^33.
 
@@ -189,13 +190,12 @@ These hold for any samples, gaps and settings, in every call that returns.
 - **The best delay** is a measured point with at least `min_pairs` pairs and `min_strength` strength. It isn't put down to gaps, and it stands out by its margin on both sides. Both of its neighbors have `min_pairs` pairs, and neither has a higher correlation. It's chosen from every delay of every level, or a reason is given, by exactly the rules above and in NOTES.md. If it takes the place of the highest qualifying point, it's less than twice its own resolution from that one. The answer is never `:too_weak` before each direction has a point at or beyond `max_delay` with `min_pairs` pairs.
 - **Every echo** is a measured point that passes the same tests, with its signs turned if it's inverted. Its `estimate` is the formula in NOTES.md. For one stream, its delay is above 0.
 - **The list of echoes** never has two peaks that NOTES.md calls the same echo. Every peak of every level is listed, or is the same echo as a listed one whose turn came first. If there's a best delay, that very point is listed. The list is in order of delay, and the finer first. The answer is `:constant` or `:too_few_pairs` exactly where "Reading an echo" says.
-- **The forgetting time** judges every delay after 0 at which some level has `min_pairs` pairs and a correlation, by the finest such point, but passes over those where the curve has 0 pairs. It's found exactly when one of those has fallen to 1/e. `by` is the first that has, `after` is the judged delay before it (or else 0), and `time` is on the straight line between them. If none has, `longer_than` gives the last judged delay.
+- **The forgetting time** judges every delay after 0 at which some level has `min_pairs` pairs and a correlation, by the finest such point, but passes over those where the curve has 0 pairs (which points the curve has is only tested). It's found exactly when one of those has fallen to 1/e. `by` is the first that has, `after` is the judged delay before it (or else 0), and `time` is on the straight line between them. If none has, `longer_than` gives the last judged delay.
 - **The corrected answers** follow the rules under "Allowing for noise", including when a stream is all noise. The whole numbers behind the variance equal a direct calculation over the samples that are present. With a noise of 0, or an empty or constant stream, both answers are exactly the plain ones. Allowing for noise never makes a crossing where there was none, or makes its `by` earlier. Its `time` can still be earlier, within the same crossing.
 - **Memory.** The levels reach a step past `max_delay`. There are at most 1 + log2(`max_delay`) of them, each of at most `delays_per_level` + 1 delays in each direction, and `add` allocates no memory.
 - **`add`** never fails with `Full` in the first 2^33 samples, and changes nothing when it fails.
 
-So the answers are proved to follow from the measured points. That they're your streams' true delay or memory isn't proved, and with gaps they can be far off (REVIEWS.md has the cases):
-- **Regular bursts.** If samples come only in short bursts, a best delay can be wrong, and one path can be listed as two echoes.
+So the answers are proved to follow from the measured points. That they're your streams' true delay or memory isn't proved, and they can be far off, as the limits say.
 
 Margins, estimates, times and corrections are proved as worked out in floats, with their rounding.
 
