@@ -1,22 +1,17 @@
 import lags { BestDelay, Correlator, MinStrength, Settings }
 import random
 import ./direct { Samples }
-import ./signals { SlowEcho, drifting, noise, plus }
-
-fn best_of(first: [i32], second: [i32], settings: Settings) -> BestDelay {
-  var correlator = Correlator.new(settings)
-  for at in 0..min(first.size, second.size) { correlator.add(first[at], second[at]) }
-  correlator.best_delay()
-}
+import ./feeding { fed_two, fed_two_with_gaps }
+import ./signals { SlowEcho, drifting, noise, plus, with_gaps }
 
 // Compares a stream with its own echo.
 fn best_of_echo(source: [i32], delay: Int, settings: Settings) -> BestDelay {
-  best_of(source[max(delay, 0)..], source[max(-delay, 0)..], settings)
+  fed_two(source[max(delay, 0)..], source[max(-delay, 0)..], settings).best_delay()
 }
 
 fn best_of_slow(echo: SlowEcho, size: Int, max_delay: Int) -> BestDelay {
   (first, second) = echo.streams(size)
-  best_of(first, second, Settings { max_delay })
+  fed_two(first, second, Settings { max_delay }).best_delay()
 }
 
 test "a short echo is found exactly, whichever stream leads" {
@@ -48,15 +43,9 @@ test "an echo is found when a third of each stream is missing" {
 
 test "streams that are seldom present get a resolution as coarse as their spacing calls for" {
   source = drifting(15, 4000, 50.0)
-  var correlator = Correlator.new(Settings { max_delay: 100 })
-  for at in 7..source.size {
-    if at % 5 == 0 {
-      correlator.add(source[at], source[at - 7])
-    } else {
-      correlator.add(none, none)
-    }
-  }
-
+  first = with_gaps(source[7..], at => at % 5 != 3)
+  second = with_gaps(source, at => at % 5 != 3)
+  correlator = fed_two_with_gaps(first, second, Settings { max_delay: 100 })
   expect correlator.best_delay() is :found(point) and (point.delay - 7).abs() < point.resolution
 }
 
@@ -65,7 +54,7 @@ test "noise that averages away doesn't pass a short delay off as a long one" {
   loudness = each(500.0, 3000.0)
   first = plus(source[5..], noise(6, 20_000, loudness))
   second = plus(source, noise(7, 20_000, loudness))
-  expect best_of(first, second, Settings { max_delay: 1000 }) is :found(point)
+  expect fed_two(first, second).best_delay() is :found(point)
     and (point.delay - 5).abs() < point.resolution <= 32
 }
 
@@ -73,8 +62,8 @@ test "unrelated streams and mirror images have no best delay" {
   settings = Settings { max_delay: 1000 }
   (size, reason) = each((3000, BestDelay.too_few_pairs), (11_000, BestDelay.too_weak))
   source = noise(8, size)
-  expect best_of(source, noise(9, size), settings) == reason
-  expect best_of(source, source.map(sample => -sample), settings) == reason
+  expect fed_two(source, noise(9, size), settings).best_delay() == reason
+  expect fed_two(source, source.map(sample => -sample), settings).best_delay() == reason
 }
 
 test "a delay is named with exactly min_pairs pairs, and not with one fewer" {
@@ -82,13 +71,9 @@ test "a delay is named with exactly min_pairs pairs, and not with one fewer" {
   // there the gaps fall in one pair.
   source = noise(10, 21)
   min_pairs = each(17, 18)
-  var correlator = Correlator.new(Settings { max_delay: 2, min_pairs, min_strength: 0.9 })
-  for at in 0..20 {
-    first: i32? = if at == 12 { none } else { source[at] }
-    second: i32? = if at == 10 { none } else { source[at + 1] }
-    correlator.add(first, second)
-  }
-
+  settings = Settings { max_delay: 2, min_pairs, min_strength: 0.9 }
+  first = with_gaps(source, at => at == 12)
+  correlator = fed_two_with_gaps(first, with_gaps(source[1..], at => at == 10), settings)
   if min_pairs == 17 {
     expect correlator.best_delay() is :found(point) and point.delay == -1 and point.pairs == 17
   } else {
@@ -99,12 +84,14 @@ test "a delay is named with exactly min_pairs pairs, and not with one fewer" {
 test "a delay is named at exactly min_strength, and not just below it" {
   first = noise(13, 300)
   second = plus(first, noise(14, 300))
-  :found(point) = best_of(first, second, Settings { max_delay: 5 }) else panic("it's found")
+  settings = Settings { max_delay: 5 }
+  :found(point) = fed_two(first, second, settings).best_delay() else panic("it's found")
   strength = point.strength else panic("it's defined")
 
-  expect best_of(first, second, Settings { max_delay: 5, min_strength: strength }) == :found(point)
-  higher = strength.nextafter(1.0)
-  expect best_of(first, second, Settings { max_delay: 5, min_strength: higher }) == :too_weak
+  exact = Settings { ..settings, min_strength: strength }
+  expect fed_two(first, second, exact).best_delay() == :found(point)
+  higher = Settings { ..settings, min_strength: strength.nextafter(1.0) }
+  expect fed_two(first, second, higher).best_delay() == :too_weak
 }
 
 test "a peak beyond max_delay, or beyond the delays with enough pairs, isn't named" {
@@ -119,7 +106,7 @@ test "a delay on the slope up to the peak isn't named" {
   source = drifting(867, 3040, 1000.0)
   first = plus(source[40..], noise(868, 3000))
   second = plus(source, noise(869, 3000))
-  expect best_of(first, second, Settings { max_delay: 1000 }) is :found(point)
+  expect fed_two(first, second).best_delay() is :found(point)
     and (point.delay - 40).abs() < point.resolution
 }
 
@@ -161,10 +148,10 @@ test "of a repeating pattern's equal peaks, the shortest is named" {
 test "a constant stream is reported as constant, and an empty one as too short" {
   settings = Settings { max_delay: 100 }
   size = each(2, 500)
-  expect best_of(List.filled(size, i32(7)), noise(12, size), settings) == :constant
-  expect best_of(noise(12, size), List.filled(size, i32(7)), settings) == :constant
-  expect best_of([], [], settings) == :too_few_pairs
-  expect best_of([1], [2], settings) == :too_few_pairs
+  expect fed_two(List.filled(size, i32(7)), noise(12, size), settings).best_delay() == :constant
+  expect fed_two(noise(12, size), List.filled(size, i32(7)), settings).best_delay() == :constant
+  expect fed_two([], [], settings).best_delay() == :too_few_pairs
+  expect fed_two([1], [2], settings).best_delay() == :too_few_pairs
 }
 
 // For a level whose delays go four steps each way, and a min_pairs of 6.

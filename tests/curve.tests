@@ -1,13 +1,13 @@
-import lags { Autocorrelator, Correlator, DelaysPerLevel, MaxDelay, Settings }
+import lags { Autocorrelator, Correlator, DelaysPerLevel, MaxDelay, Point, Settings }
 import random
 import ./direct { Samples }
+import ./feeding { fed_two_with_gaps }
 
 const four_per_level = Settings { max_delay: 20, delays_per_level: 4 }
 
-fn fed(samples: [Samples], settings: Settings = four_per_level) -> Correlator {
-  var correlator = Correlator.new(settings)
-  for next in samples { correlator.add(next.first, next.second) }
-  correlator
+fn curve_of(samples: [Samples], settings: Settings = four_per_level) -> List<Point> {
+  (first, second) = (samples.map(both => both.first), samples.map(both => both.second))
+  fed_two_with_gaps(first, second, settings).curve()
 }
 
 fn correlation_at(correlator: Correlator, delay: Int) -> F64? {
@@ -15,7 +15,7 @@ fn correlation_at(correlator: Correlator, delay: Int) -> F64? {
 }
 
 fn expect_direct_curve(samples: [Samples], settings: Settings = four_per_level) {
-  for point in fed(samples, settings).curve() {
+  for point in curve_of(samples, settings) {
     expected = direct.expected(samples, point.delay, point.resolution)
     expect point.pairs == expected.pairs
     expect direct.agree(point.correlation, expected.correlation)
@@ -73,7 +73,7 @@ test "every level matches a direct calculation for other settings, as gaps come 
 
 test "samples that cancel in every block correlate at 0 there, and aren't called constant" {
   samples = List.filled_by(100, at => Samples { first: i32(at % 2), second: i32(at % 2) })
-  for point in fed(samples).curve() {
+  for point in curve_of(samples) {
     if point.resolution > 1 { expect point.correlation == 0.0 and point.strength == 0.0 }
   }
 }
@@ -93,13 +93,13 @@ test "a copy correlates at exactly 1 and a mirror image at -1, even on a huge of
 test "a constant stream has no defined correlation" (constant: i32, samples: List<Samples>) {
   flat_first = samples.map(next => Samples { ..next, first: next.first.map(_ => constant) })
   flat_second = samples.map(next => Samples { ..next, second: next.second.map(_ => constant) })
-  for point in fed(flat_first).curve() + fed(flat_second).curve() {
+  for point in curve_of(flat_first) + curve_of(flat_second) {
     expect point.correlation is none and point.strength is none
   }
 }
 
 test "an empty curve has every delay in order, and no correlations" {
-  curve = fed([]).curve()
+  curve = curve_of([])
   expect curve.map(point => point.delay)
     == [-32, -24, -16, -12, -8, -6, -4, -3, -2, -1, 0, 1, 2, 3, 4, 6, 8, 12, 16, 24, 32]
   expect curve[10..].map(point => point.resolution) == [1, 1, 1, 1, 1, 2, 2, 4, 4, 8, 8]

@@ -1,19 +1,6 @@
-import lags { Autocorrelator, Correlator, Echoes, Settings }
-import ./signals { SlowEcho, even_noise, mix, slow }
-
-const usual = Settings { max_delay: 1000 }
-
-fn fed(streams: (List<i32>, List<i32>), settings: Settings = usual) -> Correlator {
-  var correlator = Correlator.new(settings)
-  for at, first in streams.0 { correlator.add(first, streams.1[at]) }
-  correlator
-}
-
-fn echoes_of_one(samples: [i32], settings: Settings = usual) -> Echoes {
-  var correlator = Autocorrelator.new(settings)
-  for sample in samples { correlator.add(sample) }
-  correlator.echoes()
-}
+import lags { Correlator, Echoes, Settings }
+import ./feeding { all_present, fed_one, fed_two, fed_two_with_gaps, usual }
+import ./signals { SlowEcho, even_noise, mix, slow, with_gaps }
 
 // Each echo's delay, resolution, pairs, strength and estimate.
 fn entries(answer: Echoes) -> List<Text> {
@@ -26,51 +13,50 @@ fn entries(answer: Echoes) -> List<Text> {
 }
 
 test "both of two paths are listed, and the best delay is still the shorter" {
-  correlator = fed(mix(4, [(1, 40), (1, 900)]))
+  (first, second) = mix(4, [(1, 40), (1, 900)])
+  correlator = fed_two(first, second)
   expect entries(correlator.echoes()) == ["40, 4, 4990, 0.70, 39.94", "896, 64, 298, 0.71, 897.84"]
   expect correlator.best_delay() is :found(point) and point.delay == 40
 }
 
 test "an inverted echo is listed, and the best delay is still too weak" {
-  correlator = fed(mix(16, [(-1, 300)]))
+  (first, second) = mix(16, [(-1, 300)])
+  correlator = fed_two(first, second)
   expect entries(correlator.echoes()) == ["288, 32, 616, -0.78, 297.06"]
   expect correlator.best_delay() == :too_weak
 }
 
 test "a lower min_strength finds the echo behind crosstalk" {
-  streams = mix(1, [(3, 0), (2, 730)])
+  (first, second) = mix(1, [(3, 0), (2, 730)])
   crosstalk = "0, 1, 20000, 0.83, 0.00"
-  expect entries(fed(streams).echoes()) == [crosstalk]
-  expect entries(fed(streams, Settings { ..usual, min_strength: 0.3 }).echoes())
+  expect entries(fed_two(first, second).echoes()) == [crosstalk]
+  expect entries(fed_two(first, second, Settings { ..usual, min_strength: 0.3 }).echoes())
     == [crosstalk, "704, 64, 301, 0.34, 729.11"]
 }
 
 test "echoes that are close together are told apart, both ways and with gaps" {
   (first, second) = mix(1, [(1, -10), (-1, 10), (1, 12)])
-  var correlator = Correlator.new(usual)
-  for at, sample in first {
-    correlator.add(sample, if at % 7 == 0 { none } else { second[at] })
-  }
-
+  correlator = fed_two_with_gaps(all_present(first), with_gaps(second, at => at % 7 == 0))
   expect entries(correlator.echoes())
     == ["-10, 1, 17134, 0.58, -10.00", "10, 1, 17134, -0.57, 10.00", "12, 1, 17132, 0.58, 11.99"]
 }
 
 test "a flat, noisy top is listed once, as the best delay" {
-  correlator = fed(SlowEcho { seed: 10, window: 1000, delay: 40, loudness: 30 }.streams(5000))
+  (first, second) = SlowEcho { seed: 10, window: 1000, delay: 40, loudness: 30 }.streams(5000)
+  correlator = fed_two(first, second)
   expect entries(correlator.echoes()) == ["48, 16, 309, 0.93, 42.40"]
   expect correlator.echoes() is :found([echo]) and correlator.best_delay() == :found(echo.point)
 }
 
 test "a constant stream and a short one have no list, and two ramps have an empty one" {
-  expect fed((even_noise(1, 1000), List.filled(1000, i32(7)))).echoes() == :constant
+  expect fed_two(even_noise(1, 1000), List.filled(1000, i32(7))).echoes() == :constant
 
   (first, second) = mix(1, [(1, 5)])
-  expect fed((copy first[..each(0, 100)], second)).echoes() == :too_few_pairs
+  expect fed_two(first[..each(0, 100)], second).echoes() == :too_few_pairs
 
   ramp = List.filled_by(1000, at => i32(at))
-  expect fed((ramp, ramp)).echoes() == :found([])
-  expect fed((ramp, ramp)).best_delay() == :out_of_reach
+  expect fed_two(ramp, ramp).echoes() == :found([])
+  expect fed_two(ramp, ramp).best_delay() == :out_of_reach
 }
 
 test "asking for the echoes along the way changes no later answer" {
@@ -82,24 +68,24 @@ test "asking for the echoes along the way changes no later answer" {
   }
 
   expect asked.echoes() is :found([_, _])
-  expect asked.echoes() == fed((copy first[..3000], second)).echoes()
+  expect asked.echoes() == fed_two(first[..3000], second).echoes()
 }
 
 test "one stream lists where it echoes itself, and never delay 0" {
-  expect entries(echoes_of_one(mix(4, [(1, 0), (1, 900)]).1)) == ["896, 64, 298, 0.51, 901.70"]
-  expect echoes_of_one(slow(1, 20_000, window: 16)) == :found([])
+  expect entries(fed_one(mix(4, [(1, 0), (1, 900)]).1).echoes()) == ["896, 64, 298, 0.51, 901.70"]
+  expect fed_one(slow(1, 20_000, window: 16)).echoes() == :found([])
 }
 
 test "a stream that repeats has an echo at every half period" {
   wave = List.filled_by(2000, at => i32(at / 3 % 2))
-  expect echoes_of_one(wave, Settings { max_delay: 12 }) is :found(echoes)
+  expect fed_one(wave, Settings { max_delay: 12 }).echoes() is :found(echoes)
     and echoes.map(echo => (echo.point.delay, echo.point.strength else 0.0))
       == [(3, -1.0), (6, 1.0), (9, -1.0), (12, 1.0)]
 }
 
 test "one stream has no list where it has no forgetting time, even if delay 0 has enough pairs" {
-  expect echoes_of_one(List.filled(1000, i32(7))) == :constant
-  expect echoes_of_one(even_noise(1, each(0, 150))) == :too_few_pairs
-  expect echoes_of_one(even_noise(1, 151)) == :found([])
-  expect echoes_of_one(List.filled_by(1000, at => i32(at))) == :found([])
+  expect fed_one(List.filled(1000, i32(7))).echoes() == :constant
+  expect fed_one(even_noise(1, each(0, 150))).echoes() == :too_few_pairs
+  expect fed_one(even_noise(1, 151)).echoes() == :found([])
+  expect fed_one(List.filled_by(1000, at => i32(at))).echoes() == :found([])
 }

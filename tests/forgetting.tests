@@ -1,32 +1,13 @@
-import lags { Autocorrelator, Correlator, ForgettingTime, Settings }
+import lags { Autocorrelator, ForgettingTime, Settings }
 import random
 import ./direct { Samples }
-import ./signals { draws, drifting, noise, slow }
-
-fn time_of(samples: [i32], max_delay: Int = 1000) -> ForgettingTime {
-  var correlator = Autocorrelator.new(Settings { max_delay })
-  for sample in samples { correlator.add(sample) }
-  correlator.forgetting_time()
-}
-
-// Only one sample in 100 gets through, at random.
-fn time_of_thinned(samples: [i32]) -> ForgettingTime {
-  var correlator = Autocorrelator.new(Settings { max_delay: 1000 })
-  for at, draw in draws(2, samples.size) {
-    correlator.add(if draw % 100 == 0 { samples[at] } else { none })
-  }
-
-  correlator.forgetting_time()
-}
+import ./feeding { fed_one, fed_one_with_gaps, fed_two_with_gaps }
+import ./signals { draws, drifting, noise, slow, with_gaps }
 
 test "one stream gives what two copies of it do" (samples: List<i32?>) {
   settings = Settings { max_delay: 20, delays_per_level: 4 }
-  var one = Autocorrelator.new(settings), two = Correlator.new(settings)
-  for sample in samples {
-    one.add(sample)
-    two.add(sample, sample)
-  }
-
+  one = fed_one_with_gaps(samples, settings)
+  two = fed_two_with_gaps(samples, samples, settings)
   expect one.curve() == two.curve().filter(point => point.delay >= 0)
   for delay in -5..=5 { expect one.exact_sums(delay) == two.exact_sums(delay) }
 }
@@ -48,38 +29,38 @@ test "a square wave's time is where its triangular curve first falls to 1/e" {
   // The correlation is 1 - delay / 10, and comes back to 1 at every 40. The last few
   // samples give the record its 400th edge.
   wave = List.filled_by(8010, at => i32(at / 20 % 2))
-  expect time_of(wave) is :found(crossing)
+  expect fed_one(wave).forgetting_time() is :found(crossing)
     and (crossing.after, crossing.by) == (6, 7)
     and (crossing.time - 6.321).abs() < 0.01
 }
 
 test "white noise forgets within one sample" {
-  expect time_of(noise(3, 1000)) is :found(crossing) and (crossing.after, crossing.by) == (0, 1)
+  expect fed_one(noise(3, 1000)).forgetting_time() is :found(crossing)
+    and (crossing.after, crossing.by) == (0, 1)
 }
 
 test "delays that have no pairs widen the crossing" {
-  var correlator = Autocorrelator.new(Settings { max_delay: 15 })
-  for at, sample in noise(4, 2000) {
-    correlator.add(if at % 5 == 0 { sample } else { none })
-  }
-
+  samples = with_gaps(noise(4, 2000), at => at % 5 != 0)
+  correlator = fed_one_with_gaps(samples, Settings { max_delay: 15 })
   expect correlator.forgetting_time() is :found(crossing)
     and (crossing.after, crossing.by) == (0, 5)
 }
 
 test "a sparse stream's time rests on the coarser levels' short delays" {
   (window, expected) = each((16, ("13.06", 0, 16)), (160, ("100.21", 96, 112)))
-  expect time_of_thinned(slow(1, 200_000, window)) is :found(crossing)
+
+  // Only one sample in 100 gets through, at random.
+  luck = draws(2, 200_000)
+  thinned = with_gaps(slow(1, luck.size, window), at => luck[at] % 100 != 0)
+  expect fed_one_with_gaps(thinned).forgetting_time() is :found(crossing)
     and (crossing.time.to_fixed(2)[..], crossing.after, crossing.by) == expected
 }
 
 test "a stream that's logged in bursts gets no time from between them" {
   set_time_limit(120s)
   max_delay = each(500, 1000)
-  var correlator = Autocorrelator.new(Settings { max_delay })
-  for at, sample in slow(1, 2_000_000, window: 16) {
-    correlator.add(if at % 1000 < 10 { sample } else { none })
-  }
+  bursts = with_gaps(slow(1, 2_000_000, window: 16), at => at % 1000 >= 10)
+  correlator = fed_one_with_gaps(bursts, Settings { max_delay })
 
   :corrected(corrected) =
     correlator.corrected_forgetting_time(100.0) else panic("it isn't all noise")
@@ -94,30 +75,27 @@ test "a stream that's logged in bursts gets no time from between them" {
 
 test "a stream has a list of echoes even if its time passes over every delay" {
   // Blocks of 16 pair these samples at delay 16, but no two of them are less than 20 apart.
-  var correlator = Autocorrelator.new(Settings { max_delay: 200 })
-  for at, sample in noise(1, 200_000) {
-    correlator.add(if at % 1024 == 0 or at % 1024 == 20 + at / 1024 % 12 { sample } else { none })
-  }
-
+  samples = with_gaps(noise(1, 200_000), at => at % 1024 != 0 and at % 1024 != 20 + at / 1024 % 12)
+  correlator = fed_one_with_gaps(samples, Settings { max_delay: 200 })
   expect correlator.echoes() == :found([])
   expect correlator.forgetting_time() == :too_few_pairs
 }
 
 test "a stream with no gaps has its time from the finest level that reaches it" {
-  expect time_of(slow(1, 20_000, window: 16)) is :found(crossing)
+  expect fed_one(slow(1, 20_000, window: 16)).forgetting_time() is :found(crossing)
     and crossing.time.to_fixed(2) == "10.33"
     and (crossing.after, crossing.by) == (10, 11)
 }
 
 test "a stream that hasn't forgotten says how far it was followed" {
   ramp = List.filled_by(160, at => i32(at))
-  expect time_of(ramp, max_delay: 4) == :longer_than(5)
-  expect time_of(ramp) == :longer_than(10)
+  expect fed_one(ramp, Settings { max_delay: 4 }).forgetting_time() == :longer_than(5)
+  expect fed_one(ramp).forgetting_time() == :longer_than(10)
 }
 
 test "a constant or short stream has no forgetting time" {
-  expect time_of(List.filled(each(2, 1000), i32(-3))) == :constant
-  expect time_of(noise(5, each(0, 1, 150))) == :too_few_pairs
+  expect fed_one(List.filled(each(2, 1000), i32(-3))).forgetting_time() == :constant
+  expect fed_one(noise(5, each(0, 1, 150))).forgetting_time() == :too_few_pairs
 }
 
 // The correlation of the finest level that has enough pairs at a delay, unless the finest of all

@@ -2,47 +2,41 @@
 
 import lags { BestDelay, Correlator, Settings }
 import random
-import ./signals { drifting, noise }
+import ./feeding { fed_two_with_gaps }
+import ./signals { drifting, noise, with_gaps }
 
-fn best_with_gaps(
+// Both streams come over one link, so they have the same gaps.
+fn fed_over_link(
   first: [i32],
   second: [i32],
   settings: Settings,
-  is_present: fn(Int) -> Bool,
-) -> BestDelay {
-  var correlator = Correlator.new(settings)
-  for at in 0..min(first.size, second.size) {
-    if is_present(at) { correlator.add(first[at], second[at]) } else { correlator.add(none, none) }
-  }
-
-  correlator.best_delay()
+  is_missing: fn(Int) -> Bool,
+) -> Correlator {
+  fed_two_with_gaps(with_gaps(first, is_missing), with_gaps(second, is_missing), settings)
 }
 
 // For a while, the link is so bad that only one sample in 500 gets through.
-fn survives_outage(at: Int) -> Bool { not (8000 <= at < 10_000) or at % 500 == 0 }
+fn is_lost_in_outage(at: Int) -> Bool { 8000 <= at < 10_000 and at % 500 != 0 }
 
 test "the few samples that survive an outage don't make unrelated streams agree" {
   settings = Settings { max_delay: 2000 }
   seed = each(0..4)
   (size, reason) = each((22_000, BestDelay.too_few_pairs), (26_000, BestDelay.too_weak))
-  expect best_with_gaps(noise(seed, size), noise(seed + 4, size), settings, survives_outage)
-    == reason
+  correlator = fed_over_link(noise(seed, size), noise(seed + 4, size), settings, is_lost_in_outage)
+  expect correlator.best_delay() == reason
 }
 
 test "the few samples that survive an outage don't hide or move a perfect echo" {
   source = noise(each(0..4), 27_280)
-  expect best_with_gaps(source[1280..], source, Settings { max_delay: 2000 }, survives_outage)
-      is :found(point)
-    and point.delay == 1280
+  settings = Settings { max_delay: 2000 }
+  correlator = fed_over_link(source[1280..], source, settings, is_lost_in_outage)
+  expect correlator.best_delay() is :found(point) and point.delay == 1280
 }
 
 test "a short burst in a sparse record doesn't pass for enough pairs" {
   // The first 8 blocks of 32 are full, and the other 192 have a sample each.
-  var correlator = Correlator.new(Settings { max_delay: 100, delays_per_level: 4 })
-  for at, sample in noise(1, 200 * 32) {
-    kept: i32? = if at < 8 * 32 or at % 32 == 0 { sample } else { none }
-    correlator.add(kept, kept)
-  }
+  samples = with_gaps(noise(1, 200 * 32), at => at >= 8 * 32 and at % 32 != 0)
+  correlator = fed_two_with_gaps(samples, samples, Settings { max_delay: 100, delays_per_level: 4 })
 
   // So 4 pairs weigh 32, and 192 weigh 1: (4 * 32 + 192)^2 / (4 * 32^2 + 192) is 23.9.
   expect correlator.curve().first_where(point => point.delay == 4 * 32)?.pairs == 24
@@ -51,9 +45,9 @@ test "a short burst in a sparse record doesn't pass for enough pairs" {
 test "a burst doesn't cost a sparse record an echo that's longer than it" {
   source = drifting(3, 51_000, 200.0)
   burst = each(0, 300, 800)
-  expect best_with_gaps(source[1000..], source, Settings { max_delay: 2000 }, at => {
-    at % 100 == 0 or at < burst
-  }) is :found(point) and (point.delay - 1000).abs() < point.resolution
+  settings = Settings { max_delay: 2000 }
+  correlator = fed_over_link(source[1000..], source, settings, at => at % 100 != 0 and at >= burst)
+  expect correlator.best_delay() is :found(point) and (point.delay - 1000).abs() < point.resolution
 }
 
 // Which samples get through a link that's perfect, patchy, nearly dead or down, for spells of any
@@ -83,9 +77,9 @@ test "no pattern of gaps gives white noise a delay that it doesn't have" (seed: 
   source = noise(rng.below(1 << 32), is_present.size + delay)
   unrelated = noise(rng.below(1 << 32), is_present.size)
 
-  expect best_with_gaps(source, unrelated, settings, at => is_present[at]) is :too_weak
-    | :too_few_pairs
-  if best_with_gaps(source[delay..], source, settings, at => is_present[at]) is :found(point) {
-    expect (point.delay - delay).abs() < point.resolution
-  }
+  early = source[..is_present.size]
+  strangers = fed_over_link(early, unrelated, settings, at => not is_present[at])
+  expect strangers.best_delay() is :too_weak | :too_few_pairs
+  copies = fed_over_link(source[delay..], early, settings, at => not is_present[at])
+  if copies.best_delay() is :found(point) { expect (point.delay - delay).abs() < point.resolution }
 }

@@ -1,20 +1,17 @@
 // A stream that repeats can cancel in every block but those with gaps. That mustn't make an echo.
 
-import lags { Autocorrelator, Correlator, Settings }
+import lags { Correlator, Settings }
 import random
+import ./feeding { fed_one_with_gaps, fed_two_with_gaps }
 import ./signals { even_noise, plus, tone, with_gaps }
 
-const usual = Settings { max_delay: 1000 }
 const size = 20_000
 
-fn fed(first: [i32?], second: [i32?], settings: Settings = usual) -> Correlator {
-  var correlator = Correlator.new(settings)
-  for at, sample in first { correlator.add(sample, second[at]) }
-  correlator
-}
-
 fn fed_with_dropouts(first: [i32], second: [i32]) -> Correlator {
-  fed(with_gaps(first, at => at % 400 < 10), with_gaps(second, at => 300 <= at % 400 < 310))
+  fed_two_with_gaps(
+    with_gaps(first, at => at % 400 < 10),
+    with_gaps(second, at => 300 <= at % 400 < 310),
+  )
 }
 
 fn square_wave(period: Int) -> List<i32> {
@@ -35,12 +32,11 @@ fn expect_only_echo(correlator: Correlator, delay: Int, resolution: Int) {
 test "a gap in each of two unrelated streams doesn't make a delay" {
   gap = each(5320, 4360)
   first = with_gaps(square_wave(2), at => at == 5000)
-  expect_no_echo(fed(first, with_gaps(square_wave(4), at => at == gap)))
+  expect_no_echo(fed_two_with_gaps(first, with_gaps(square_wave(4), at => at == gap)))
 }
 
 test "two gaps in one stream don't make an echo" {
-  var correlator = Autocorrelator.new(usual)
-  for sample in with_gaps(square_wave(2), at => at is 5000 | 5320) { correlator.add(sample) }
+  correlator = fed_one_with_gaps(with_gaps(square_wave(2), at => at is 5000 | 5320))
   expect correlator.echoes() is :found(echoes)
     and echoes.map(echo => echo.point.delay) == List.filled_by(15, at => at + 1)
 }
@@ -60,14 +56,15 @@ test "a real echo is found through regular dropouts" {
 test "a real echo is found under a loud tone, with a gap in each stream" {
   source = even_noise(1, size + 640)
   first = with_gaps(plus(source[640..], tone(10_000.0, 16, size)), at => at == 5000)
-  expect_only_echo(fed(first, with_gaps(source, at => at == 5320)), 640, resolution: 64)
+  second = with_gaps(source, at => at == 5320)
+  expect_only_echo(fed_two_with_gaps(first, second), 640, resolution: 64)
 }
 
 test "a lone pulse keeps its echo, though a sample in its block is missing" {
   pulse = List.filled_by(size + 640, at => i32(if 5000 <= at < 5020 { 6000 } else { 0 }))
   first = with_gaps(plus(pulse[640..], even_noise(1, size)), at => at == 4355)
   second = with_gaps(plus(pulse, even_noise(777, size)), at => at == 5010)
-  expect_only_echo(fed(first, second), 640, resolution: 64)
+  expect_only_echo(fed_two_with_gaps(first, second), 640, resolution: 64)
 }
 
 // A few lone gaps that are close together, or short dropouts at regular times.
@@ -92,17 +89,16 @@ test "gaps give tones no echo that they don't have, and leave one that they do" 
   hum = tone(10_000.0, periods[0], length)
   first = with_gaps(hum, at => first_gaps[at])
   second = with_gaps(tone(10_000.0, periods[1], length), at => second_gaps[at])
-  expect_no_echo(fed(first, second, settings))
+  expect_no_echo(fed_two_with_gaps(first, second, settings))
 
   // A tone echoes itself, but not in blocks that hold whole periods of it.
-  var alone = Autocorrelator.new(settings)
-  for sample in first { alone.add(sample) }
+  alone = fed_one_with_gaps(first, settings)
   expect alone.echoes() is :found(own) and own.all(echo => echo.point.resolution < periods[0])
 
   delay = 16 * rng.between(1, 6)
   source = even_noise(rng.between(1, 1 << 30), length + delay).map(sample => 8 * sample)
   humming = with_gaps(plus(source[delay..], hum), at => first_gaps[at])
-  expect fed(humming, with_gaps(source[..length], at => second_gaps[at]), settings).best_delay()
-      is :found(point)
+  echo = with_gaps(source[..length], at => second_gaps[at])
+  expect fed_two_with_gaps(humming, echo, settings).best_delay() is :found(point)
     and point.delay == delay
 }

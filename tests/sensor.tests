@@ -1,25 +1,20 @@
 import lags { Autocorrelator, ForgettingTime, Noise, Point, Settings }
 import random
 import ./direct { Samples }
+import ./feeding { fed_one, fed_one_with_gaps }
 import ./forgetting { expect_direct_time }
-import ./signals { drifting, noisy }
-
-fn fed(samples: [i32], max_delay: Int = 1000) -> Autocorrelator {
-  var correlator = Autocorrelator.new(Settings { max_delay })
-  for sample in samples { correlator.add(sample) }
-  correlator
-}
+import ./signals { drifting, noisy, with_gaps }
 
 fn alternating(low: i32, high: i32) -> List<i32> {
   List.filled_by(1000, at => if at % 2 == 0 { low } else { high })
 }
 
-fn curve_of(correlator: Autocorrelator, noise: Noise) -> List<Point> {
+fn corrected_points(correlator: Autocorrelator, noise: Noise) -> List<Point> {
   :corrected(points) = correlator.corrected_curve(noise) else panic("it isn't all noise")
   points
 }
 
-fn time_of(correlator: Autocorrelator, noise: Noise) -> ForgettingTime {
+fn corrected_time(correlator: Autocorrelator, noise: Noise) -> ForgettingTime {
   :corrected(time) = correlator.corrected_forgetting_time(noise) else panic("it isn't all noise")
   time
 }
@@ -37,52 +32,48 @@ fn entry(points: [Point], delay: Int) -> Text? {
 }
 
 test "noise as strong as the signal is taken out of the curve" {
-  correlator = fed(noisy(16, 4))
-  points = curve_of(correlator, 2310.0)
+  correlator = fed_one(noisy(16, 4))
+  points = corrected_points(correlator, 2310.0)
   expect points[0].correlation == 1.0
   expect entry(points, 1) == "1, 19999, 0.908, 0.483"
   expect entry(correlator.curve(), 1) == "1, 19999, 0.483, 0.483"
 }
 
 test "a coarser level's correlations are corrected too" {
-  expect entry(curve_of(fed(noisy(100, 15)), 8600.0), 64) == "4, 4984, 0.353, 0.249"
+  expect entry(corrected_points(fed_one(noisy(100, 15)), 8600.0), 64) == "4, 4984, 0.353, 0.249"
 }
 
 test "noise as strong as the signal is taken out of the forgetting time" {
-  correlator = fed(noisy(16, 4))
-  expect shown(time_of(correlator, 2310.0)) == "10.995, between 10 and 11"
+  correlator = fed_one(noisy(16, 4))
+  expect shown(corrected_time(correlator, 2310.0)) == "10.995, between 10 and 11"
   expect shown(correlator.forgetting_time()) == "4.859, between 4 and 5"
 }
 
 test "stronger noise hides a time that a coarser level finds" {
-  correlator = fed(noisy(100, 15))
-  expect shown(time_of(correlator, 8600.0)) == "62.838, between 60 and 64"
+  correlator = fed_one(noisy(100, 15))
+  expect shown(corrected_time(correlator, 8600.0)) == "62.838, between 60 and 64"
   expect shown(correlator.forgetting_time()) == "0.957, between 0 and 1"
 }
 
 test "missing samples are left out of the variance" {
-  var correlator = Autocorrelator.new(Settings { max_delay: 1000 })
-  for at, sample in noisy(16, 4) {
-    correlator.add(if at % 7 == 0 { none } else { sample })
-  }
-
-  expect shown(time_of(correlator, 2310.0)) == "10.887, between 10 and 11"
+  correlator = fed_one_with_gaps(with_gaps(noisy(16, 4), at => at % 7 == 0))
+  expect shown(corrected_time(correlator, 2310.0)) == "10.887, between 10 and 11"
 }
 
 test "a corrected time can be too long to see" {
-  correlator = fed(noisy(100, 15), max_delay: 20)
-  expect time_of(correlator, 8600.0) == :longer_than(22)
+  correlator = fed_one(noisy(100, 15), Settings { max_delay: 20 })
+  expect corrected_time(correlator, 8600.0) == :longer_than(22)
   expect shown(correlator.forgetting_time()) == "0.957, between 0 and 1"
 }
 
 test "a constant or short stream has no corrected time" {
-  expect time_of(fed(List.filled(1000, i32(7))), 5.0) == :constant
-  expect time_of(fed([]), 5.0) == :too_few_pairs
-  expect time_of(fed(noisy(16, 4)[..100]), 1000.0) == :too_few_pairs
+  expect corrected_time(fed_one(List.filled(1000, i32(7))), 5.0) == :constant
+  expect corrected_time(fed_one([]), 5.0) == :too_few_pairs
+  expect corrected_time(fed_one(noisy(16, 4)[..100]), 1000.0) == :too_few_pairs
 }
 
 test "no noise, or the least there can be, gives the plain answers" {
-  correlator = fed(noisy(16, 4))
+  correlator = fed_one(noisy(16, 4))
   noise: Noise = each(0.0, -0.0, F64.from_bits(1))
   expect correlator.corrected_curve(noise) == :corrected(correlator.curve())
   expect correlator.corrected_forgetting_time(noise) == :corrected(correlator.forgetting_time())
@@ -95,7 +86,7 @@ test "a stream that varies no more than its noise is all noise" {
     (noisy(16, 4), F64.max_value()),
     (copy alternating(0, 2)[..2], 1.0),
   )
-  correlator = fed(samples)
+  correlator = fed_one(samples)
   expect correlator.corrected_curve(noise) == :all_noise
   expect correlator.corrected_forgetting_time(noise) == :all_noise
 }
@@ -103,27 +94,27 @@ test "a stream that varies no more than its noise is all noise" {
 test "all noise begins exactly at the variance, however large the samples are" {
   top = i32.max_value()
   (low, high) = each((i32(0), i32(2)), (top - 2, top), (i32.min_value(), top))
-  correlator = fed(alternating(low, high))
+  correlator = fed_one(alternating(low, high))
   deviation = (F64(high) - F64(low)) / 2.0
   expect correlator.corrected_curve(deviation) == :all_noise
   expect correlator.corrected_curve(deviation.nextafter(0.0)) is :corrected(_)
 }
 
 test "an empty or constant stream gives the plain answers" {
-  correlator = fed(List.filled(each(0, 1, 1000), i32(7)))
+  correlator = fed_one(List.filled(each(0, 1, 1000), i32(7)))
   noise: Noise = each(0.0, 5.0, F64.max_value())
   expect correlator.corrected_curve(noise) == :corrected(correlator.curve())
   expect correlator.corrected_forgetting_time(noise) == :corrected(correlator.forgetting_time())
 }
 
 test "too high a figure doesn't put a correlation past -1 or 1" {
-  points = curve_of(fed(alternating(0, 2)), 0.5)
+  points = corrected_points(fed_one(alternating(0, 2)), 0.5)
   expect points[1].correlation == -1.0 and points[2].correlation == 1.0
 }
 
 test "with too high a figure, the time still follows the corrected curve" {
   // The straight line goes from 1 to -1, and not to -4/3.
-  expect shown(time_of(fed(alternating(0, 2)), 0.5)) == "0.316, between 0 and 1"
+  expect shown(corrected_time(fed_one(alternating(0, 2)), 0.5)) == "0.316, between 0 and 1"
 }
 
 test "a noise is any finite number from 0 up" {
@@ -138,7 +129,7 @@ fn expect_direct_answers(correlator: Autocorrelator, stream: [i32?], noise: Nois
   }
 
   plain = correlator.curve()
-  points = curve_of(correlator, noise)
+  points = corrected_points(correlator, noise)
   expect points.size == plain.size and points[0] == plain[0]
   for at in 1..points.size {
     expected = plain[at].correlation.map(measured => direct.without_noise(measured, stream, noise))
@@ -146,7 +137,7 @@ fn expect_direct_answers(correlator: Autocorrelator, stream: [i32?], noise: Nois
     expect Point { ..points[at], correlation: plain[at].correlation } == plain[at]
   }
 
-  time = time_of(correlator, noise)
+  time = corrected_time(correlator, noise)
   samples = stream.map(sample => Samples { first: sample, second: sample })
   expect_direct_time(time, samples, correlator.settings.min_pairs, noise)
   if time is :found(crossing) {

@@ -2,32 +2,27 @@
 
 import lags { Correlator, Settings }
 import random
+import ./feeding { fed_two }
 import ./signals { even_noise }
-
-fn fed(first: [i32], second: [i32], pairs: Int) -> Correlator {
-  var correlator = Correlator.new(Settings { max_delay: 1000 })
-  for at in 0..pairs { correlator.add(first[at], second[at]) }
-  correlator
-}
 
 test "an exact copy has too few pairs until its delay is found" {
   source = even_noise(1, 11_900)
-  early = fed(source[900..], source, pairs: 9000)
+  early = fed_two(source[900..], source[..9000])
   expect early.echoes() == :found([])
   expect early.best_delay() == :too_few_pairs
-  expect fed(source[900..], source, pairs: 11_000).best_delay() is :found(point)
+  expect fed_two(source[900..], source[..11_000]).best_delay() is :found(point)
     and point.delay == 896
 }
 
 test "unrelated streams are too weak as soon as max_delay has enough pairs" {
   (first, second) = (even_noise(1, 10_624), even_noise(777, 10_624))
-  expect fed(first, second, pairs: 10_623).best_delay() == :too_few_pairs
-  expect fed(first, second, pairs: 10_624).best_delay() == :too_weak
+  expect fed_two(first[..10_623], second).best_delay() == :too_few_pairs
+  expect fed_two(first, second).best_delay() == :too_weak
 }
 
 test "an early list of echoes isn't held back with the best delay" {
   source = even_noise(1, 2005)
-  correlator = fed(source[5..], source.map(sample => -sample), pairs: 2000)
+  correlator = fed_two(source[5..], source.map(sample => -sample))
   expect correlator.echoes() is :found([echo])
     and echo.point.delay == 5
     and echo.point.strength == -1.0
