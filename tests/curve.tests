@@ -1,7 +1,7 @@
 import lags { Autocorrelator, Correlator, DelaysPerLevel, MaxDelay, Point, Settings }
 import random
 import ./direct { Samples }
-import ./feeding { fed_two_with_gaps }
+import ./feeding { fed_one_with_gaps, fed_two_with_gaps }
 
 const four_per_level = Settings { max_delay: 20, delays_per_level: 4 }
 
@@ -69,6 +69,13 @@ test "every level matches a direct calculation for other settings, as gaps come 
     max_delay: rng.between(1, 60),
     delays_per_level: rng.between(4, 9),
   })
+}
+
+test "one stream gives what two copies of it do" (samples: List<i32?>) {
+  one = fed_one_with_gaps(samples, four_per_level)
+  two = fed_two_with_gaps(samples, samples, four_per_level)
+  expect one.curve() == two.curve().filter(point => point.delay >= 0)
+  for delay in -5..=5 { expect one.exact_sums(delay) == two.exact_sums(delay) }
 }
 
 test "samples that cancel in every block correlate at 0 there, and aren't called constant" {

@@ -1,6 +1,6 @@
 import lags { Correlator, Echoes, Settings }
-import ./feeding { all_present, fed_one, fed_two, fed_two_with_gaps, usual }
-import ./signals { SlowEcho, even_noise, mix, slow, with_gaps }
+import ./feeding { all_present, fed_one, fed_one_with_gaps, fed_two, fed_two_with_gaps, usual }
+import ./signals { SlowEcho, even_noise, mix, noise, slow, with_gaps }
 
 // Each echo's delay, resolution, pairs, strength and estimate.
 fn entries(answer: Echoes) -> List<Text> {
@@ -59,6 +59,15 @@ test "a constant stream and a short one have no list, and two ramps have an empt
   expect fed_two(ramp, ramp).best_delay() == :out_of_reach
 }
 
+test "an early list of echoes isn't held back with the best delay" {
+  source = even_noise(1, 2005)
+  correlator = fed_two(source[5..], source.map(sample => -sample))
+  expect correlator.echoes() is :found([echo])
+    and echo.point.delay == 5
+    and echo.point.strength == -1.0
+  expect correlator.best_delay() == :too_few_pairs
+}
+
 test "asking for the echoes along the way changes no later answer" {
   (first, second) = mix(4, [(1, 40), (-1, 90)])
   var asked = Correlator.new(usual)
@@ -83,9 +92,17 @@ test "a stream that repeats has an echo at every half period" {
       == [(3, -1.0), (6, 1.0), (9, -1.0), (12, 1.0)]
 }
 
-test "one stream has no list where it has no forgetting time, even if delay 0 has enough pairs" {
+test "one stream has no list if it's constant, or if only delay 0 has enough pairs" {
   expect fed_one(List.filled(1000, i32(7))).echoes() == :constant
   expect fed_one(even_noise(1, each(0, 150))).echoes() == :too_few_pairs
   expect fed_one(even_noise(1, 151)).echoes() == :found([])
   expect fed_one(List.filled_by(1000, at => i32(at))).echoes() == :found([])
+}
+
+test "a stream has a list of echoes even if its time passes over every delay" {
+  // Blocks of 16 pair these samples at delay 16, but no two of them are less than 20 apart.
+  samples = with_gaps(noise(1, 200_000), at => at % 1024 != 0 and at % 1024 != 20 + at / 1024 % 12)
+  correlator = fed_one_with_gaps(samples, Settings { max_delay: 200 })
+  expect correlator.echoes() == :found([])
+  expect correlator.forgetting_time() == :too_few_pairs
 }

@@ -1,16 +1,9 @@
-import lags { Autocorrelator, ForgettingTime, Settings }
+import lags { Autocorrelator, Settings }
 import random
 import ./direct { Samples }
-import ./feeding { fed_one, fed_one_with_gaps, fed_two_with_gaps }
+import ./feeding { fed_one, fed_one_with_gaps }
+import ./plain_forgetting { expect_direct_time }
 import ./signals { draws, drifting, noise, slow, with_gaps }
-
-test "one stream gives what two copies of it do" (samples: List<i32?>) {
-  settings = Settings { max_delay: 20, delays_per_level: 4 }
-  one = fed_one_with_gaps(samples, settings)
-  two = fed_two_with_gaps(samples, samples, settings)
-  expect one.curve() == two.curve().filter(point => point.delay >= 0)
-  for delay in -5..=5 { expect one.exact_sums(delay) == two.exact_sums(delay) }
-}
 
 test "a stream's known memory is measured, at any level and with samples missing" {
   memory = each(3.0, 40.0)
@@ -73,14 +66,6 @@ test "a stream that's logged in bursts gets no time from between them" {
   }
 }
 
-test "a stream has a list of echoes even if its time passes over every delay" {
-  // Blocks of 16 pair these samples at delay 16, but no two of them are less than 20 apart.
-  samples = with_gaps(noise(1, 200_000), at => at % 1024 != 0 and at % 1024 != 20 + at / 1024 % 12)
-  correlator = fed_one_with_gaps(samples, Settings { max_delay: 200 })
-  expect correlator.echoes() == :found([])
-  expect correlator.forgetting_time() == :too_few_pairs
-}
-
 test "a stream with no gaps has its time from the finest level that reaches it" {
   expect fed_one(slow(1, 20_000, window: 16)).forgetting_time() is :found(crossing)
     and crossing.time.to_fixed(2) == "10.33"
@@ -96,51 +81,6 @@ test "a stream that hasn't forgotten says how far it was followed" {
 test "a constant or short stream has no forgetting time" {
   expect fed_one(List.filled(each(2, 1000), i32(-3))).forgetting_time() == :constant
   expect fed_one(noise(5, each(0, 1, 150))).forgetting_time() == :too_few_pairs
-}
-
-// The correlation of the finest level that has enough pairs at a delay, unless the finest of all
-// has none. It's for four delays to a level, and a max_delay of 20.
-fn judged(samples: [Samples], delay: Int, min_pairs: Int) -> F64? {
-  for at, resolution in [1, 2, 4, 8].filter(step => delay % step == 0 and delay <= 4 * step) {
-    here = direct.expected(samples, delay, resolution)
-    if at == 0 and here.pairs == 0 { return none }
-    if here.pairs >= min_pairs and here.correlation is not none { return here.correlation }
-  }
-
-  none
-}
-
-// Checks an answer against those correlations, once they allow for this much noise.
-pub fn expect_direct_time(
-  answer: ForgettingTime,
-  samples: [Samples],
-  min_pairs: Int,
-  allowed: F64 = 0.0,
-) {
-  level = (-1.0).exp()
-  var after = 0, above = 1.0
-  for delay in 1..=32 {
-    measured = judged(samples, delay, min_pairs) else continue
-    correlation = direct.without_noise(measured, samples.map(both => both.first), allowed)
-    if correlation <= level {
-      time = F64(after) + F64(delay - after) * (above - level) / (above - correlation)
-      expect answer is :found(crossing)
-        and (crossing.after, crossing.by) == (after, delay)
-        and direct.agree(crossing.time, time)
-      return
-    }
-
-    (after, above) = (delay, correlation)
-  }
-
-  present = samples.filter_map(both => both.first)
-  if after > 0 {
-    expect answer == :longer_than(after)
-  } else if present.size >= 2 and present.min() == present.max() {
-    expect answer == :constant
-  } else {
-    expect answer == :too_few_pairs
-  }
 }
 
 test "by a direct calculation, the time rests on each delay that any level can judge" (seed: u32) {

@@ -2,7 +2,7 @@ import lags { Autocorrelator, ForgettingTime, Noise, Point, Settings }
 import random
 import ./direct { Samples }
 import ./feeding { fed_one, fed_one_with_gaps }
-import ./forgetting { expect_direct_time }
+import ./plain_forgetting { expect_direct_time }
 import ./signals { drifting, noisy, with_gaps }
 
 fn alternating(low: i32, high: i32) -> List<i32> {
