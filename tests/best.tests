@@ -172,6 +172,15 @@ test "a slow echo with a little noise is found right at max_delay" {
     and (point.delay, point.resolution) == (104, 8)
 }
 
+test "an echo between two steps near max_delay is too weak, until max_delay is longer" {
+  source = even_noise(1, 100_864)
+  (first, second) = (source[864..], plus(source, even_noise(777, 100_000)))
+  expect fed_two(first, second, Settings { max_delay: 900 }).best_delay() == :too_weak
+  expect fed_two(first, second).best_delay() is :found(point)
+    and (point.delay, point.resolution) == (896, 128)
+    and point.strength?.to_fixed(2) == "0.51"
+}
+
 test "two ramps agree perfectly at every delay, so none is named" {
   ramp = List.filled_by(2000, at => i32(at))
   expect best_of_echo(ramp, each(0, 5, 300), Settings { max_delay: 100 }) == :out_of_reach

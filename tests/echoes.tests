@@ -1,6 +1,6 @@
 import lags { Correlator, Echoes, Settings }
 import ./feeding { all_present, fed_one, fed_one_with_gaps, fed_two, fed_two_with_gaps, usual }
-import ./signals { SlowEcho, even_noise, mix, noise, slow, with_gaps }
+import ./signals { SlowEcho, even_noise, mix, noise, plus, slow, with_gaps }
 
 // Each echo's delay, resolution, pairs, strength and estimate.
 fn entries(answer: Echoes) -> List<Text> {
@@ -83,6 +83,17 @@ test "asking for the echoes along the way changes no later answer" {
 test "one stream lists where it echoes itself, and never delay 0" {
   expect entries(fed_one(mix(4, [(1, 0), (1, 900)]).1).echoes()) == ["896, 64, 298, 0.51, 901.70"]
   expect fed_one(slow(1, 20_000, window: 16)).echoes() == :found([])
+}
+
+test "one stream's echo between two steps takes a lower min_strength" {
+  source = even_noise(1, 20_021)
+  on_a_step = plus(source[..20_000], source[20..])
+  expect entries(fed_one(on_a_step).echoes()) == ["20, 2, 9990, 0.50, 20.00"]
+
+  between = plus(source, source[21..])
+  expect fed_one(between).echoes() == :found([])
+  expect entries(fed_one(between, Settings { ..usual, min_strength: 0.2 }).echoes())
+    == ["20, 2, 9990, 0.24, 21.00"]
 }
 
 test "a stream that repeats has an echo at every half period" {

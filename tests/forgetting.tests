@@ -72,6 +72,15 @@ test "a stream with no gaps has its time from the finest level that reaches it" 
     and (crossing.after, crossing.by) == (10, 11)
 }
 
+test "one wild sample decides the time, unless it's passed as missing" {
+  var samples = slow(1, 20_000, window: 160)
+  samples[5000] = i32.max_value()
+  expect fed_one(samples).forgetting_time() is :found(wrong)
+    and (wrong.time.to_fixed(2)[..], wrong.after, wrong.by) == ("0.63", 0, 1)
+  expect fed_one_with_gaps(with_gaps(samples, at => at == 5000)).forgetting_time() is :found(right)
+    and (right.time.to_fixed(2)[..], right.after, right.by) == ("95.99", 88, 96)
+}
+
 test "a stream that hasn't forgotten says how far it was followed" {
   ramp = List.filled_by(160, at => i32(at))
   expect fed_one(ramp, Settings { max_delay: 4 }).forgetting_time() == :longer_than(5)

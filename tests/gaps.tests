@@ -1,9 +1,9 @@
 // Gaps may cost an answer, but they mustn't make one up.
 
-import lags { BestDelay, Correlator, Settings }
+import lags { BestDelay, Correlator, Point, Settings }
 import random
-import ./feeding { fed_one_with_gaps, fed_two_with_gaps }
-import ./signals { drifting, even_noise, noise, plus, tone, with_gaps }
+import ./feeding { all_present, fed_one_with_gaps, fed_two, fed_two_with_gaps, usual }
+import ./signals { draws, drifting, even_noise, noise, plus, slow, tone, with_gaps }
 
 const size = 20_000
 
@@ -52,11 +52,60 @@ test "a burst doesn't cost a sparse record an echo that's longer than it" {
   expect correlator.best_delay() is :found(point) and (point.delay - 1000).abs() < point.resolution
 }
 
+// A point's delay, resolution, pairs and strength.
+fn summary(point: Point) -> Text {
+  strength = point.strength else panic("it has a strength")
+  "{point.delay}, {point.resolution}, {point.pairs}, {strength.to_fixed(2)}"
+}
+
+test "gaps lower a long echo's strength, and a lower min_strength finds it" {
+  source = even_noise(1, size + 300)
+  (first_luck, second_luck) = (draws(777, size), draws(4242, size))
+  first = with_gaps(source[300..], at => first_luck[at] % 2 == 0)
+  second = with_gaps(source[..size], at => second_luck[at] % 2 == 0)
+  expect fed_two_with_gaps(first, second).best_delay() == :too_weak
+
+  lenient = fed_two_with_gaps(first, second, Settings { ..usual, min_strength: 0.2 })
+  expect lenient.best_delay() is :found(point) and summary(point) == "288, 32, 600, 0.33"
+}
+
+test "with no pairs as far apart as max_delay, it takes a shorter one to be too weak" {
+  (first, second) = (even_noise(1, 100_000), even_noise(777, 100_000))
+  correlator = fed_over_link(first, second, usual, at => at % 2000 >= 500)
+  expect correlator.best_delay() == :too_few_pairs
+  expect correlator.echoes() == :found([])
+
+  shorter = fed_over_link(first, second, Settings { max_delay: 300 }, at => at % 2000 >= 500)
+  expect shorter.best_delay() == :too_weak
+}
+
+// 200,000 pairs of a slow signal and its copy, each under noise of its own.
+fn noisy_copies(delay: Int) -> (List<i32>, List<i32>) {
+  length = 200_000
+  source = slow(1, length + delay, window: 600)
+  first = plus(source[delay..], even_noise(777, length).map(sample => 17 * sample))
+  (first, plus(source, even_noise(4242, length).map(sample => 17 * sample)))
+}
+
+test "regular bursts can misplace a best delay that an unbroken record finds" {
+  (first, second) = noisy_copies(150)
+  expect fed_over_link(first, second, usual, at => at % 100 >= 10).best_delay() is :found(wrong)
+    and (wrong.delay, wrong.resolution) == (64, 32)
+  expect fed_two(first, second).best_delay() is :found(right) and right.delay == 144
+}
+
+test "regular bursts can split an echo that an unbroken record lists once" {
+  (first, second) = noisy_copies(250)
+  expect fed_over_link(first, second, usual, at => at % 100 >= 10).echoes() is :found(echoes)
+    and echoes.map(echo => echo.point.delay) == [104, 192]
+  expect fed_two(first, second).echoes() is :found([only]) and only.point.delay == 256
+}
+
 // Which samples get through a link that's perfect, patchy, nearly dead or down, for spells of any
 // length.
 fn uneven_link(edit rng: random.Rng, length: Int) -> List<Bool> {
-  usual = [1.0, 1.0, 0.3, 0.02][rng.below(4)]
-  var is_present = List.filled_by(length, _ => rng.chance(usual))
+  usual_share = [1.0, 1.0, 0.3, 0.02][rng.below(4)]
+  var is_present = List.filled_by(length, _ => rng.chance(usual_share))
   for _ in 0..rng.between(1, 8) {
     start = rng.below(length)
     share = [1.0, 0.3, 0.01, 0.01, 0.0][rng.below(5)]
@@ -115,6 +164,14 @@ test "a gap in each of two unrelated streams doesn't make a delay" {
   expect_no_echo(fed_two_with_gaps(first, with_gaps(square_wave(4), at => at == gap)))
 }
 
+test "a point that's put down to gaps keeps its numbers" {
+  first = with_gaps(square_wave(2), at => at == 5000)
+  curve = fed_two_with_gaps(first, with_gaps(square_wave(4), at => at == 5320)).curve()
+  expect curve.first_where(point => point.delay == 320) is some(found)
+    and summary(found) == "320, 32, 615, 1.00"
+    and found.is_from_gaps
+}
+
 test "two gaps in one stream don't make an echo" {
   correlator = fed_one_with_gaps(with_gaps(square_wave(2), at => at is 5000 | 5320))
   expect correlator.echoes() is :found(echoes)
@@ -138,6 +195,20 @@ test "a real echo is found under a loud tone, with a gap in each stream" {
   first = with_gaps(plus(source[640..], tone(10_000.0, 16, size)), at => at == 5000)
   second = with_gaps(source, at => at == 5320)
   expect_only_echo(fed_two_with_gaps(first, second), 640, resolution: 64)
+}
+
+test "a real echo under a loud tone is lost until its blocks fit between the gaps" {
+  source = even_noise(1, size + 640)
+  first = with_gaps(plus(source[640..], tone(10_000.0, 16, size)), at => at % 64 == 0)
+  coarse = fed_two_with_gaps(first, all_present(source))
+  expect_no_echo(coarse)
+  expect coarse.curve().first_where(point => point.delay == 640) is some(lost)
+    and lost.strength?.to_fixed(2) == "0.99"
+    and lost.is_from_gaps
+
+  fine = fed_two_with_gaps(first, all_present(source), Settings { ..usual, delays_per_level: 64 })
+  expect fine.best_delay() is :found(best)
+    and (best.delay, best.resolution, best.pairs) == (640, 16, 1209)
 }
 
 test "a lone pulse keeps its echo, though a sample in its block is missing" {

@@ -3,7 +3,7 @@ import random
 import ./direct { Samples }
 import ./feeding { fed_one, fed_one_with_gaps }
 import ./plain_forgetting { expect_direct_time }
-import ./signals { drifting, noisy, with_gaps }
+import ./signals { drifting, even_noise, noisy, with_gaps }
 
 fn alternating(low: i32, high: i32) -> List<i32> {
   List.filled_by(1000, at => if at % 2 == 0 { low } else { high })
@@ -89,6 +89,15 @@ test "a stream that varies no more than its noise is all noise" {
   correlator = fed_one(samples)
   expect correlator.corrected_curve(noise) == :all_noise
   expect correlator.corrected_forgetting_time(noise) == :all_noise
+}
+
+test "pure noise gets a corrected time if it happens to vary more than its figure" {
+  expect fed_one(even_noise(2, 20_000)).corrected_forgetting_time(577.6) == :all_noise
+
+  correlator = fed_one(even_noise(3, 20_000))
+  expect corrected_time(correlator, 577.6) is :found(crossing)
+    and (crossing.time.to_fixed(2)[..], crossing.after, crossing.by) == ("1.45", 1, 2)
+  expect correlator.corrected_forgetting_time(1.02 * 577.6) == :all_noise
 }
 
 test "all noise begins exactly at the variance, however large the samples are" {
