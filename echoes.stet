@@ -1,9 +1,9 @@
-// Lists each echo once, though most make a peak on several levels.
+// Lists each echo once, though most make a peak on several levels, or says why there's no list.
 
 part proofs/echoes
 
 import ./best { beats, is_convincing, is_local_best, is_surrounded, outranks, stands_out }
-import ./curve { Point, is_spaced }
+import ./curve { Point, is_reliable, is_spaced, is_trusted, is_undefined, shows_constant }
 import ./peaks {
   Peak, find_peaks, is_echo, is_estimate, is_found, is_inverted, is_upright, seen_from, sets_off,
   turned_for,
@@ -25,8 +25,22 @@ pub data Echo {
   estimate: F64,
 }
 
-// `first` is the best delay, if there is one.
-pub fn list_echoes(points: [Point], first: Point?, settings: Settings) -> List<Echo> {
+// What the points compare. One stream always agrees with itself at delay 0, which shows nothing.
+pub type Streams = one | two
+
+// `first` is the best delay, if there is one. Unlike it, the list doesn't wait for max_delay to
+// have enough pairs.
+pub fn find_echoes(points: [Point], streams: Streams, first: Point?, settings: Settings) -> Echoes {
+  proved require is_spaced(points)
+  claim are_echoes(result, points, streams, first, settings)
+
+  if shows_constant(points) { return :constant }
+  can_tell =
+    points.any(point => (streams is :two or point.delay > 0) and is_trusted(point, settings))
+  if can_tell { :found(list_echoes(points, first, settings)) } else { :too_few_pairs }
+}
+
+fn list_echoes(points: [Point], first: Point?, settings: Settings) -> List<Echo> {
   proved require is_spaced(points)
   claim is_echo_list(result, points, first, settings)
   claim every echo in result { is_strong(echo.point, settings) } by {
@@ -87,7 +101,26 @@ fn is_same_echo(a: Peak, b: Peak) -> Bool {
 }
 
 // The whole rule. It shares nothing with the code above.
-pub spec fn is_echo_list(list: [Echo], points: [Point], first: Point?, settings: Settings) -> Bool {
+pub spec fn are_echoes(
+  answer: Echoes,
+  points: [Point],
+  streams: Streams,
+  first: Point?,
+  settings: Settings,
+) -> Bool {
+  has_list = match streams {
+    :one => any point in points { point.delay > 0 and is_reliable(point, settings) }
+    :two => any point in points { is_reliable(point, settings) }
+  }
+
+  if has_list {
+    return answer is :found(list) and is_echo_list(list, points, first, settings)
+  }
+
+  if is_undefined(points) { answer is :constant } else { answer is :too_few_pairs }
+}
+
+spec fn is_echo_list(list: [Echo], points: [Point], first: Point?, settings: Settings) -> Bool {
   are_all_peaks(list, points, settings)
     and has_no_repeat(list, points, settings)
     and leaves_none_out(list, points, first, settings)

@@ -7,12 +7,12 @@ pub module
 
 import ./best { has_looked_everywhere, is_best_delay, is_local_best, stands_out }
 import ./curve {
-  has_both_ways, has_lags, is_in_order, is_paired, is_reliable, is_spaced, is_trusted, is_undefined,
-  measure, mirrored, sharpest, shows_constant, variance_of, without_unpaired,
+  has_both_ways, has_lags, is_in_order, is_paired, is_spaced, measure, mirrored, sharpest,
+  variance_of, without_unpaired,
 }
 import ./direct { is_constant, pair_count, pairs_at, product_sum }
 import ./direction { Direction }
-import ./echoes { is_echo_list, is_strong, list_echoes }
+import ./echoes { are_echoes, find_echoes, is_strong }
 import ./forgetting {
   is_forgetting_time, names_its_points, names_only_paired, never_earlier, passes_over_none,
 }
@@ -177,18 +177,8 @@ pub fn Correlator.best_delay(self) -> BestDelay {
 // Returns each delay at which one stream echoes the other, upright or inverted, or the reason that
 // there's no list. If there's a best delay, it's one of them.
 pub fn Correlator.echoes(self) -> Echoes {
-  claim match @best_delay() {
-    :found(point) => result is :found(list) and is_echo_list(list, @all_points(), point, @settings)
-    :too_weak | :out_of_reach =>
-      result is :found(list) and is_echo_list(list, @all_points(), none, @settings)
-    :constant => result is :constant
-    :too_few_pairs => if @all_points().any(point => is_reliable(point, @settings)) {
-      result is :found(list) and is_echo_list(list, @all_points(), none, @settings)
-    } else {
-      result is :too_few_pairs
-    }
-  }
-
+  spec named = if @best_delay() is :found(point) { some(point) } else { none }
+  claim are_echoes(result, @all_points(), :two, named, @settings)
   claim if @best_delay() is :found(point) {
     result is :found(list) and any echo in list { identical(echo.point, point) }
   }
@@ -206,13 +196,8 @@ pub fn Correlator.echoes(self) -> Echoes {
   }
 
   points = @all_points()
-  match best.best_delay(points, @settings) {
-    :found(point) => :found(list_echoes(points, point, @settings))
-    :constant => :constant
-    // The best delay waits for max_delay to have enough pairs, but the list doesn't.
-    :too_few_pairs if not points.any(point => is_trusted(point, @settings)) => :too_few_pairs
-    :too_few_pairs | :too_weak | :out_of_reach => :found(list_echoes(points, none, @settings))
-  }
+  first: Point? = if best.best_delay(points, @settings) is :found(point) { point } else { none }
+  find_echoes(points, :two, first, @settings)
 }
 
 // Every delay of every level, in both directions.
@@ -365,14 +350,7 @@ pub fn Autocorrelator.corrected_forgetting_time(self, noise: Noise) -> Corrected
 // Returns each delay after 0 at which the stream echoes itself, upright or inverted, or the reason
 // that there's no list.
 pub fn Autocorrelator.echoes(self) -> Echoes {
-  claim if @all_points().any(point => point.delay > 0 and is_reliable(point, @settings)) {
-    result is :found(list) and is_echo_list(list, @all_points(), none, @settings)
-  } else if is_undefined(@all_points()) {
-    result is :constant
-  } else {
-    result is :too_few_pairs
-  }
-
+  claim are_echoes(result, @all_points(), :one, none, @settings)
   claim if result is :found(list) {
     every echo in list {
       echo.point.delay > 0
@@ -385,13 +363,7 @@ pub fn Autocorrelator.echoes(self) -> Echoes {
     constant_is_undefined(@all_points(), @samples.history, @samples.history)
   }
 
-  points = @all_points()
-  if shows_constant(points) { return :constant }
-  if not points.any(point => point.delay > 0 and is_trusted(point, @settings)) {
-    return :too_few_pairs
-  }
-
-  :found(list_echoes(points, none, @settings))
+  find_echoes(@all_points(), :one, none, @settings)
 }
 
 // The points that a forgetting time may rest on.
