@@ -104,15 +104,6 @@ pub fn sharpest(points: [Point]) -> List<Point> {
   kept
 }
 
-// Leaves out every level's point at each delay where the curve that's shown has no pairs. Coarse
-// blocks can pair up there, but only by samples that are some other distance apart.
-pub fn without_unpaired(points: [Point], shown: [Point]) -> List<Point> {
-  claim identical(result, points.filter(point => is_paired(point.delay, shown)))
-
-  unpaired = Set.of(shown.filter(point => point.pairs == 0).map(point => point.delay))
-  points.filter(point => not unpaired.has(point.delay))
-}
-
 // Returns the points of the other direction, without delay 0, which both directions have.
 pub fn mirrored(points: [Point]) -> List<Point> {
   claim if is_in_order(points) { is_in_order(result.reversed()) }
@@ -236,10 +227,6 @@ fn normalized(shared: Integer, x_variance: Integer, y_variance: Integer) -> Corr
   square = shared.mul(shared).divide_to_float(x_variance.mul(y_variance))
     else panic("the quotient is at most 1")
   if shared.negative { -square.sqrt() } else { square.sqrt() }
-}
-
-pub spec fn is_paired(delay: Int, shown: [Point]) -> Bool {
-  every point in shown { point.delay != delay or point.pairs != 0 }
 }
 
 pub spec fn is_in_order(points: [Point]) -> Bool {

@@ -2,7 +2,7 @@
 
 part proofs/forgetting
 
-import ./curve { Point, is_paired, is_reliable, is_trusted, is_undefined, shows_constant }
+import ./curve { Point, is_in_order, is_reliable, is_trusted, is_undefined, shows_constant }
 import ./sensor { Share, are_corrected, divided }
 import ./settings { Settings }
 
@@ -23,10 +23,11 @@ pub type ForgettingTime =
 // `time` is on a straight line between the two, so it's only as good as they are close.
 pub data Crossing { time: F64, after: Int, by: Int }
 
-// The points can be of any level, and in any order.
-pub fn forgetting_time(points: [Point], settings: Settings) -> ForgettingTime {
-  claim is_forgetting_time(result, points, settings)
-  claim passes_over_none(result, points, settings)
+// The points can be of any level, and in any order. `shown` is the curve that a caller sees.
+pub fn forgetting_time(points: [Point], shown: [Point], settings: Settings) -> ForgettingTime {
+  proved require is_in_order(shown)
+  claim is_forgetting_time(result, points, shown, settings)
+  claim passes_over_none(result, points, shown, settings)
   claim if every point in points { point.correlation is none } {
     result is :constant | :too_few_pairs
   }
@@ -40,13 +41,14 @@ pub fn forgetting_time(points: [Point], settings: Settings) -> ForgettingTime {
   // Any stream that varies agrees with itself perfectly at delay 0.
   var after = 0, remembered = 1.0
   for at, point in ordered {
-    invariant after >= 0 and identical(judged(after, points, settings), some(remembered))
-    invariant remembers_until(after, points, settings)
+    invariant after >= 0 and identical(judged(after, points, shown, settings), some(remembered))
+    invariant remembers_until(after, points, shown, settings)
     invariant every done in ordered[..at] {
-      if is_reliable(done, settings) { done.delay <= after }
+      if is_reliable(done, settings) and is_paired_spec(done.delay, shown) { done.delay <= after }
     }
 
     if point.delay <= after or not is_trusted(point, settings) { continue }
+    if not is_paired(point.delay, shown) { continue }
     correlation = point.correlation else panic("a trusted point has a correlation")
     if correlation <= forgotten {
       share = (remembered - forgotten) / (remembered - correlation)
@@ -61,10 +63,29 @@ pub fn forgetting_time(points: [Point], settings: Settings) -> ForgettingTime {
   if shows_constant(points) { :constant } else { :too_few_pairs }
 }
 
-// Whether no reliable point after 0 lies in the stretch that an answer says nothing about.
-pub spec fn passes_over_none(answer: ForgettingTime, points: [Point], settings: Settings) -> Bool {
+// No level may judge a delay at which the curve has no pairs. Coarse blocks can pair up there, but
+// only by samples that are some other distance apart.
+fn is_paired(delay: Int, shown: [Point]) -> Bool {
+  proved require is_in_order(shown)
+  claim result == is_paired_spec(delay, shown)
+
+  found = shown.get(shown.partition_point(point => point.delay < delay)) else return true
+  found.delay != delay or found.pairs != 0
+}
+
+spec fn is_paired_spec(delay: Int, shown: [Point]) -> Bool {
+  every point in shown { point.delay != delay or point.pairs != 0 }
+}
+
+// Whether no point that could judge a delay lies in the stretch that an answer says nothing about.
+pub spec fn passes_over_none(
+  answer: ForgettingTime,
+  points: [Point],
+  shown: [Point],
+  settings: Settings,
+) -> Bool {
   every point in points {
-    if point.delay > 0 and is_reliable(point, settings) {
+    if point.delay > 0 and is_reliable(point, settings) and is_paired_spec(point.delay, shown) {
       match answer {
         :found(crossing) => point.delay <= crossing.after or point.delay >= crossing.by
         :longer_than(longest) => point.delay <= longest
@@ -91,26 +112,30 @@ pub spec fn names_only_paired(answer: ForgettingTime, shown: [Point]) -> Bool {
 pub spec fn is_forgetting_time(
   answer: ForgettingTime,
   points: [Point],
+  shown: [Point],
   settings: Settings,
 ) -> Bool {
-  if not passes_over_none(answer, points, settings) { return false }
+  if not passes_over_none(answer, points, shown, settings) { return false }
   match answer {
     :found(crossing) => {
-      remembers_until(crossing.after, points, settings) and is_crossing(crossing, points, settings)
+      remembers_until(crossing.after, points, shown, settings)
+        and is_crossing(crossing, points, shown, settings)
     }
     :longer_than(longest) => {
       longest > 0
-        and judged(longest, points, settings) is not none
-        and remembers_until(longest, points, settings)
+        and judged(longest, points, shown, settings) is not none
+        and remembers_until(longest, points, shown, settings)
     }
     :constant => is_undefined(points)
     :too_few_pairs => not is_undefined(points)
   }
 }
 
-// The correlation of the finest reliable point at a delay. At delay 0, it's always 1.
-spec fn judged(delay: Int, points: [Point], settings: Settings) -> F64? {
+// The correlation of the finest reliable point at a delay, unless the curve has no pairs there. At
+// delay 0, it's always 1.
+spec fn judged(delay: Int, points: [Point], shown: [Point], settings: Settings) -> F64? {
   if delay == 0 { return 1.0 }
+  if not is_paired_spec(delay, shown) { return none }
   finest =
     try points.first_where(point => point.delay == delay and is_finest(point, points, settings))
   finest.correlation
@@ -124,15 +149,20 @@ spec fn is_finest(point: Point, points: [Point], settings: Settings) -> Bool {
   }
 }
 
-spec fn remembers_until(last: Int, points: [Point], settings: Settings) -> Bool {
+spec fn remembers_until(last: Int, points: [Point], shown: [Point], settings: Settings) -> Bool {
   every delay in 1..=last {
-    if judged(delay, points, settings) is some(correlation) { correlation > one_over_e() }
+    if judged(delay, points, shown, settings) is some(correlation) { correlation > one_over_e() }
   }
 }
 
-spec fn is_crossing(crossing: Crossing, points: [Point], settings: Settings) -> Bool {
-  above = judged(crossing.after, points, settings) else return false
-  below = judged(crossing.by, points, settings) else return false
+spec fn is_crossing(
+  crossing: Crossing,
+  points: [Point],
+  shown: [Point],
+  settings: Settings,
+) -> Bool {
+  above = judged(crossing.after, points, shown, settings) else return false
+  below = judged(crossing.by, points, shown, settings) else return false
   share = (above - one_over_e()) / (above - below)
   0 <= crossing.after < crossing.by
     and below <= one_over_e()
@@ -140,15 +170,3 @@ spec fn is_crossing(crossing: Crossing, points: [Point], settings: Settings) -> 
 }
 
 spec fn one_over_e() -> F64 { 1.0 / 2.718281828459045 }
-
-// An answer names only the delays of the points that it was given.
-pub proof fn names_its_points(
-  answer: ForgettingTime,
-  points: [Point],
-  shown: [Point],
-  settings: Settings,
-) {
-  require is_forgetting_time(answer, points, settings)
-  require every point in points { is_paired(point.delay, shown) }
-  claim names_only_paired(answer, shown)
-}

@@ -7,15 +7,12 @@ pub module
 
 import ./best { has_looked_everywhere, is_best_delay, is_local_best, stands_out }
 import ./curve {
-  has_both_ways, has_lags, is_in_order, is_paired, is_spaced, measure, mirrored, sharpest,
-  variance_of, without_unpaired,
+  has_both_ways, has_lags, is_in_order, is_spaced, measure, mirrored, sharpest, variance_of,
 }
 import ./direct { is_constant, pair_count, pairs_at, product_sum }
 import ./direction { Direction }
 import ./echoes { are_echoes, find_echoes, is_strong }
-import ./forgetting {
-  is_forgetting_time, names_its_points, names_only_paired, never_earlier, passes_over_none,
-}
+import ./forgetting { is_forgetting_time, names_only_paired, never_earlier, passes_over_none }
 import ./measured { is_measured }
 import ./proofs/constant { constant_has_no_variance, constant_is_undefined }
 import ./sensor { are_corrected, corrected, is_all_noise, share_of, signal_share }
@@ -285,15 +282,16 @@ pub fn Autocorrelator.curve(self) -> List<Point> {
 // A delay that has too few pairs on the curve can still be judged by a coarser level, unless it
 // has none at all.
 pub fn Autocorrelator.forgetting_time(self) -> ForgettingTime {
-  claim is_forgetting_time(result, @paired_points(), @settings)
-  claim passes_over_none(result, @paired_points(), @settings)
+  claim is_forgetting_time(result, @all_points(), @curve(), @settings)
+  claim passes_over_none(result, @all_points(), @curve(), @settings)
   claim names_only_paired(result, @curve())
   claim if result is :found(crossing) { 0 <= crossing.after < crossing.by }
   claim if is_constant(@samples.history) { result is :constant | :too_few_pairs } by {
     constant_is_undefined(@all_points(), @samples.history, @samples.history)
   }
 
-  forgetting.forgetting_time(@paired_points(), @settings)
+  points = @all_points()
+  forgetting.forgetting_time(points, sharpest(points), @settings)
 }
 
 // Returns the curve that the stream would have without a sensor's noise, which has to be unrelated
@@ -321,12 +319,12 @@ pub fn Autocorrelator.corrected_forgetting_time(self, noise: Noise) -> Corrected
   claim (result is :all_noise) == is_all_noise(variance, noise)
   claim if result is :corrected(time) {
     any points: List<Point> {
-      are_corrected(points, @paired_points(), share_of(variance, noise))
-        and is_forgetting_time(time, points, @settings)
+      are_corrected(points, @all_points(), share_of(variance, noise))
+        and is_forgetting_time(time, points, @curve(), @settings)
     }
   }
 
-  claim if result is :corrected(time) { passes_over_none(time, @paired_points(), @settings) }
+  claim if result is :corrected(time) { passes_over_none(time, @all_points(), @curve(), @settings) }
   claim if result is :corrected(time) { names_only_paired(time, @curve()) }
   claim if noise == 0.0 or is_constant(@samples.history) {
     result is :corrected(time) and identical(time, @forgetting_time())
@@ -340,10 +338,10 @@ pub fn Autocorrelator.corrected_forgetting_time(self, noise: Noise) -> Corrected
   }
 
   share = signal_share(variance_of(@samples), noise) else return :all_noise
-  points = corrected(@paired_points(), share)
-  time = forgetting.forgetting_time(points, @settings)
-  proof never_earlier(time, @forgetting_time(), points, @paired_points(), share, @settings)
-  proof names_its_points(time, points, @curve(), @settings)
+  plain = @all_points()
+  (points, shown) = (corrected(plain, share), sharpest(plain))
+  time = forgetting.forgetting_time(points, shown, @settings)
+  proof never_earlier(time, @forgetting_time(), points, plain, shown, share, @settings)
   :corrected(time)
 }
 
@@ -364,14 +362,6 @@ pub fn Autocorrelator.echoes(self) -> Echoes {
   }
 
   find_echoes(@all_points(), :one, none, @settings)
-}
-
-// The points that a forgetting time may rest on.
-fn Autocorrelator.paired_points(self) -> List<Point> {
-  claim identical(result, @all_points().filter(point => is_paired(point.delay, @curve())))
-
-  points = @all_points()
-  without_unpaired(points, sharpest(points))
 }
 
 // Every delay of every level.

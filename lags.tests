@@ -38,7 +38,7 @@ test "with no gaps, the forgetting time is the one that the curve alone gives" (
     correlator.add(sample)
   }
 
-  expect correlator.forgetting_time() == forgetting.forgetting_time(correlator.curve(), wanted)
+  expect correlator.forgetting_time() == forgetting.forgetting_time(correlator.curve(), [], wanted)
 }
 
 test "the echoes of drawn streams are those that a plain calculation lists" (seed: u32) {

@@ -8,26 +8,36 @@ pub proof fn never_earlier(
   plain_answer: ForgettingTime,
   points: [Point],
   plain: [Point],
+  shown: [Point],
   share: Share,
   settings: Settings,
 ) {
   require are_corrected(points, plain, share)
-  require is_forgetting_time(answer, points, settings)
-  require is_forgetting_time(plain_answer, plain, settings)
+  require is_forgetting_time(answer, points, shown, settings)
+  require is_forgetting_time(plain_answer, plain, shown, settings)
   claim if answer is :found(crossing) {
     plain_answer is :found(before) and before.by <= crossing.by
   }
 
   if answer is :found(crossing) {
-    same_judge(crossing.by, points, plain, share, settings)
-    if judged(crossing.by, plain, settings) is some(measured) { still_remembered(measured, share) }
+    same_judge(crossing.by, points, plain, shown, share, settings)
+    if judged(crossing.by, plain, shown, settings) is some(measured) {
+      still_remembered(measured, share)
+    }
   }
 }
 
-proof fn same_judge(delay: Int, points: [Point], plain: [Point], share: Share, settings: Settings) {
+proof fn same_judge(
+  delay: Int,
+  points: [Point],
+  plain: [Point],
+  shown: [Point],
+  share: Share,
+  settings: Settings,
+) {
   require delay > 0, are_corrected(points, plain, share)
-  claim if judged(delay, points, settings) is some(correlation) {
-    judged(delay, plain, settings) is some(measured)
+  claim if judged(delay, points, shown, settings) is some(correlation) {
+    judged(delay, plain, shown, settings) is some(measured)
       and identical(correlation, divided(measured, share))
   }
 }
