@@ -1,26 +1,19 @@
 // Turns whole-number sums into the points of a correlation curve.
-//
-// The subtractions are done in big integers. In floats they would lose a small signal that rides on
-// a large offset, and would give a constant stream a little variance.
 
-import big { Integer }
 import ./averages { averages }
 import ./direction { Direction }
-import ./measured {
-  average_variance, describes, effective_pairs, has_half_strength, is_at_lag, is_bounded,
-  is_canceled, is_due_to_gaps, is_measured, is_mirror, is_ratio, is_variance, sample_variance,
-  shared_variance,
-}
-import ./moments { Moments }
+import ./gaps { is_put_down_to_gaps }
+import ./measured { describes, is_at_lag, is_bounded, is_due_to_gaps, is_measured, is_mirror }
 import ./proofs/bounded { pairs_are_bounded }
 import ./settings { Settings }
+import ./statistics {
+  covariance_of_pairs, normalized, pairs_worth, variance_of_averages, variance_of_samples,
+}
 import ./stream { Stream }
 import ./tally { PairSums, totals_match }
-import ./totals { whole_totals }
 
 pub type Resolution = Int where it >= 1
 pub type Correlation = F64 where -1.0 <= it <= 1.0
-pub type Variance = F64 where it >= 0.0 and it.is_finite()
 
 pub data Point {
   delay: Int,
@@ -119,18 +112,6 @@ pub fn mirrored(points: [Point]) -> List<Point> {
   points.filter(point => point.delay > 0).map(point => Point { ..point, delay: -point.delay })
 }
 
-// Returns the mean squared distance of a stream's samples from their mean, or 0 if it has none.
-pub fn variance_of(samples: Stream) -> Variance {
-  claim is_variance(result, samples.history)
-
-  proof whole_totals(samples.history)
-  all = samples.lines[0].total
-  scaled = variance_of_samples(all)
-  if scaled.is_zero() { return 0.0 }
-  scaled.divide_to_float(Integer.from_int(all.weight).mul_int(all.weight))
-    else panic("a stream that varies has samples, and a variance below 2^62")
-}
-
 fn point_at(lag: Int, resolution: Resolution, sums: PairSums, gapless: PairSums) -> Point {
   proved require is_bounded(sums.exact())
   claim result.delay == lag * resolution and result.resolution == resolution
@@ -146,87 +127,9 @@ fn point_at(lag: Int, resolution: Resolution, sums: PairSums, gapless: PairSums)
     normalized(shared, variance_of_averages(earlier), variance_of_averages(later)) else 0.0
   })
 
-  // Where a stream cancels, a gap can move a block's average more than the stream itself does.
-  // Elsewhere it's left alone, or a lone pulse would lose its echo to a gap beside it.
-  is_from_gaps = not shared.is_zero()
-    and (cancels(earlier, resolution) or cancels(later, resolution))
-    and not keeps_half_strength(gapless, sums)
-
+  is_from_gaps = is_put_down_to_gaps(sums, gapless, shared, resolution)
   pairs = pairs_worth(later)
   Point { delay: lag * resolution, resolution, pairs, correlation, strength, is_from_gaps }
-}
-
-// Whether the averages have less than half the variance that white noise would give them.
-fn cancels(moments: Moments, resolution: Resolution) -> Bool {
-  claim result == is_canceled(moments.exact(), resolution)
-
-  variance_of_averages(moments).mul_int(2 * resolution).compare(variance_of_samples(moments)) < 0
-}
-
-// Whether some of the pairs have at least half the strength of them all, with the same sign.
-fn keeps_half_strength(part: PairSums, all: PairSums) -> Bool {
-  claim result == has_half_strength(part.exact(), all.exact())
-
-  (kept, shared) = (covariance_of_pairs(part), covariance_of_pairs(all))
-  kept.mul(shared).compare(Integer.from_int(0)) > 0
-    and cross_multiplied(kept, all).mul_int(4).compare(cross_multiplied(shared, part)) >= 0
-}
-
-// The numerator of one strength's square, times the denominator of another's.
-fn cross_multiplied(shared: Integer, other: PairSums) -> Integer {
-  spec variances = average_variance(other.earlier.exact()) * average_variance(other.later.exact())
-  claim result.value() == shared.value() * shared.value() * variances
-
-  shared.mul(shared).mul(variance_of_averages(other.earlier).mul(variance_of_averages(other.later)))
-}
-
-// A few heavy pairs outweigh many light ones, and mustn't pass for that many.
-fn pairs_worth(moments: Moments) -> Int {
-  claim result == effective_pairs(moments.exact())
-
-  if moments.weight_squares <= 0 { return 0 }
-  pairs = i128(moments.weight).mul_div(moments.weight, moments.weight_squares, :half_even)
-    else panic("it's at most the number of pairs")
-  Int(pairs)
-}
-
-fn covariance_of_pairs(sums: PairSums) -> Integer {
-  claim result.value() == shared_variance(sums.exact())
-
-  covariance(sums.later.weight, sums.products, sums.earlier.sum, sums.later.sum)
-}
-
-fn variance_of_averages(moments: Moments) -> Integer {
-  claim result.value() == average_variance(moments.exact())
-
-  covariance(moments.weight, moments.squares.integer(), moments.sum, moments.sum)
-}
-
-fn variance_of_samples(moments: Moments) -> Integer {
-  claim result.value() == sample_variance(moments.exact())
-
-  squares = moments.squares.integer().add(moments.spread.integer())
-  covariance(moments.weight, squares, moments.sum, moments.sum)
-}
-
-// The covariance, multiplied by the square of the weight so that it's a whole number.
-fn covariance(weight: Int, products: Integer, x_sum: i128, y_sum: i128) -> Integer {
-  uncentered = products.mul_int(weight)
-  uncentered.sub(Integer.from_i128(x_sum).mul(Integer.from_i128(y_sum)))
-}
-
-// Returns none if a variance is 0. The exact square is rounded once, so the result can't stray past
-// 1, and equal correlations come out equal.
-fn normalized(shared: Integer, x_variance: Integer, y_variance: Integer) -> Correlation? {
-  spec variances = x_variance.value() * y_variance.value()
-  proved require shared.value() * shared.value() <= variances
-  claim (result is none) == (variances == 0)
-  claim if result is some(ratio) { is_ratio(ratio, shared.value(), variances) }
-
-  if x_variance.is_zero() or y_variance.is_zero() { return none }
-  square = shared.mul(shared).divide_to_float(x_variance.mul(y_variance))
-    else panic("the quotient is at most 1")
-  if shared.negative { -square.sqrt() } else { square.sqrt() }
 }
 
 pub spec fn is_in_order(points: [Point]) -> Bool {

@@ -2,7 +2,12 @@
 // stream's variance, but not to what it shares with its past. So it shrinks every correlation after
 // delay 0 by the same factor, at every level.
 
-import ./curve { Correlation, Point, Variance }
+import big { Integer }
+import ./curve { Correlation, Point }
+import ./measured { is_variance }
+import ./statistics { variance_of_samples }
+import ./stream { Stream }
+import ./totals { whole_totals }
 
 // A standard deviation, in the samples' own units.
 pub type Noise = F64 where it >= 0.0 and it.is_finite()
@@ -12,7 +17,20 @@ pub type Corrected<Answer> =
   // The stream varies, but no more than the noise alone would make it.
   | all_noise
 
+pub type Variance = F64 where it >= 0.0 and it.is_finite()
 pub type Share = F64 where 0.0 < it <= 1.0
+
+// Returns the mean squared distance of a stream's samples from their mean, or 0 if it has none.
+pub fn variance_of(samples: Stream) -> Variance {
+  claim is_variance(result, samples.history)
+
+  proof whole_totals(samples.history)
+  all = samples.lines[0].total
+  scaled = variance_of_samples(all)
+  if scaled.is_zero() { return 0.0 }
+  scaled.divide_to_float(Integer.from_int(all.weight).mul_int(all.weight))
+    else panic("a stream that varies has samples, and a variance below 2^62")
+}
 
 // Returns how much of the variance isn't noise, or none if all of it is.
 pub fn signal_share(variance: Variance, noise: Noise) -> Share? {
