@@ -3,7 +3,8 @@
 part proofs/echoes
 
 import ./best { beats, is_convincing, is_local_best, is_surrounded, outranks, stands_out }
-import ./curve { Point, is_reliable, is_spaced, is_trusted, is_undefined, shows_constant }
+import ./curve { Point, is_reliable, is_trusted, is_undefined, shows_constant }
+import ./levels { is_spaced }
 import ./peaks {
   Peak, find_peaks, is_echo, is_estimate, is_found, is_inverted, is_upright, seen_from, sets_off,
   turned_for,

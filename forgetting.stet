@@ -2,7 +2,8 @@
 
 part proofs/forgetting
 
-import ./curve { Point, is_in_order, is_reliable, is_trusted, is_undefined, shows_constant }
+import ./curve { Point, is_reliable, is_trusted, is_undefined, shows_constant }
+import ./selection { is_in_order }
 import ./sensor { Share, are_corrected, divided }
 import ./settings { Settings }
 

@@ -6,13 +6,15 @@
 pub module
 
 import ./best { has_looked_everywhere, is_best_delay, is_local_best, stands_out }
-import ./curve { has_both_ways, has_lags, is_in_order, is_spaced, measure, mirrored, sharpest }
+import ./curve
 import ./direct { is_constant, pair_count, pairs_at, product_sum }
 import ./direction { Direction }
 import ./echoes { are_echoes, find_echoes, is_strong }
 import ./forgetting { is_forgetting_time, names_only_paired, never_earlier, passes_over_none }
+import ./levels { has_both_ways, has_lags, is_spaced, measure, mirrored }
 import ./measured { is_measured }
 import ./proofs/constant { constant_has_no_variance, constant_is_undefined }
+import ./selection { is_in_order, sharpest }
 import ./sensor { are_corrected, corrected, is_all_noise, share_of, signal_share, variance_of }
 import ./settings
 import ./stream { Stream }

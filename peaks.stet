@@ -1,7 +1,8 @@
 // Finds the peaks of every level, upright and inverted, by the tests that a best delay has to pass.
 
 import ./best { is_convincing, is_peak, is_weaker_by_margin, is_well_below, qualifies }
-import ./curve { Correlation, Point, is_reliable, is_spaced }
+import ./curve { Correlation, Point, is_reliable }
+import ./levels { is_spaced }
 import ./settings { Settings }
 
 pub data Peak {
