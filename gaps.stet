@@ -6,8 +6,8 @@ import ./measured {
   average_variance, has_half_strength, is_canceled, is_due_to_gaps, shared_variance,
 }
 import ./moments { Moments }
+import ./pair_sums { PairSums }
 import ./statistics { covariance_of_pairs, variance_of_averages, variance_of_samples }
-import ./tally { PairSums }
 
 // `shared` is the covariance of all the pairs, and `gapless` has just the pairs of full blocks.
 //

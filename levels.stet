@@ -7,13 +7,14 @@ import ./curve { Point, Resolution }
 import ./direction { Direction }
 import ./gaps { is_put_down_to_gaps }
 import ./measured { describes, is_at_lag, is_bounded, is_due_to_gaps, is_measured, is_mirror }
+import ./pair_sums { PairSums }
 import ./proofs/bounded { pairs_are_bounded }
 import ./selection { is_in_order }
 import ./statistics {
   covariance_of_pairs, normalized, pairs_worth, variance_of_averages, variance_of_samples,
 }
 import ./stream { Stream }
-import ./tally { PairSums, totals_match }
+import ./tally { totals_match }
 
 // Returns every lag of every level, finest first, so a coarse level repeats the delays below it.
 pub fn measure(direction: Direction, earlier: Stream, later: Stream) -> List<Point> {

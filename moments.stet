@@ -1,7 +1,7 @@
 // The whole-number sums that a mean and a variance are worked out from.
 
 import ./averages { Average }
-import ./totals { Totals, lost }
+import ./totals { Totals, lost, weighted }
 import ./wide { Wide }
 
 // One place in a delay line, which stands for a sample or for a block of them. A missing reading is
@@ -29,7 +29,9 @@ pub data Moments {
 }
 
 pub fn Moments.add(edit self, reading: Reading, weight: Int) {
-  @add_lost(reading, width: weight, weight: 0)
+  claim @exact() == (old self).exact().plus(weighted(reading.exact(), weight))
+
+  @accumulate(reading, weight, weight * weight)
 }
 
 // Adds what a reading loses by having this weight, and not that of a full block.
@@ -37,13 +39,17 @@ pub fn Moments.add_lost(edit self, reading: Reading, width: Int, weight: Int) {
   require width >= 1
   claim @exact() == (old self).exact().plus(lost(reading.exact(), width, weight))
 
+  @accumulate(reading, width - weight, width * width - weight * weight)
+}
+
+// The square is passed separately, since what a square loses isn't the square of the lost weight.
+fn Moments.accumulate(edit self, reading: Reading, weight: Int, weight_square: Int) {
   if reading.count == 0 { return }
-  missing = width - weight
-  @weight += missing
-  @weight_squares += width * width - weight * weight
-  @sum += i128(reading.value) * missing
-  @squares.add(i128(reading.value) * reading.value, missing)
-  @spread.add(reading.spread, missing)
+  @weight += weight
+  @weight_squares += weight_square
+  @sum += i128(reading.value) * weight
+  @squares.add(i128(reading.value) * reading.value, weight)
+  @spread.add(reading.spread, weight)
 }
 
 pub fn Moments.without(self, part: Moments) -> Moments {

@@ -7,7 +7,7 @@ import big { Integer }
 import ./curve { Correlation }
 import ./measured { average_variance, effective_pairs, is_ratio, sample_variance, shared_variance }
 import ./moments { Moments }
-import ./tally { PairSums }
+import ./pair_sums { PairSums }
 
 // A few heavy pairs outweigh many light ones, and mustn't pass for that many.
 pub fn pairs_worth(moments: Moments) -> Int {
@@ -22,7 +22,7 @@ pub fn pairs_worth(moments: Moments) -> Int {
 pub fn covariance_of_pairs(sums: PairSums) -> Integer {
   claim result.value() == shared_variance(sums.exact())
 
-  covariance(sums.later.weight, sums.products, sums.earlier.sum, sums.later.sum)
+  covariance(sums.later.weight, sums.products.integer(), sums.earlier.sum, sums.later.sum)
 }
 
 pub fn variance_of_averages(moments: Moments) -> Integer {

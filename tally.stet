@@ -7,38 +7,28 @@
 // A correlation needs each stream's moments over just the pairs at each lag. Adding those up for
 // every lag would be most of the work. So a line keeps one total, and a tally keeps what has to be
 // taken out of it, which only changes near a gap.
+//
+// The rule in gaps.stet also needs the sums over just the pairs of full blocks. A pair with a gap
+// only loses part of its weight, so a tally keeps the part that's left too, to take that out as
+// well.
 
-import big { Integer }
 import ./averages { Average }
 import ./direct { without_last }
 import ./line { Line, newest_are_waiting }
-import ./moments { Moments, Reading }
-import ./totals { PairTotals, gapless_totals, lost, pair_totals, plain_products, totals }
+import ./moments { Moments }
+import ./pair_sums { PairSums }
+import ./totals { PairTotals, gapless_totals, pair_totals, plain_products, totals }
 import ./wide { Wide }
 
 // Each list is indexed by the lag.
 pub type Tally {
+  // These have no weights, so that a pair of full blocks costs just one multiplication.
   products: List<i128>,
   // What gaps have taken from the sums, by lowering the weights of pairs.
-  lost_products: List<Wide>,
-  lost_earlier: List<Moments>,
-  lost_later: List<Moments>,
-  gapped: List<GappedSums>,
-}
-  where lost_products.size == products.size
-    and lost_earlier.size == products.size
-    and lost_later.size == products.size
-    and gapped.size == products.size
-
-// The weighted sums over just the pairs in which a block has a gap.
-data GappedSums {
-  products: Wide = Wide {},
-  earlier: Moments = Moments {},
-  later: Moments = Moments {},
-}
-
-// The weighted sums over the pairs at one lag in which both readings were present.
-pub data PairSums { products: Integer, earlier: Moments, later: Moments }
+  lost: List<PairSums>,
+  // What's left of the pairs in which a block has a gap.
+  gapped: List<PairSums>,
+} where lost.size == products.size and gapped.size == products.size
 
 // The number of pairs at one delay in which both samples were present, and the sum of their
 // products.
@@ -49,10 +39,8 @@ pub fn Tally.new(size: Size) -> Tally {
 
   Tally {
     products: List.filled(size, i128(0)),
-    lost_products: List.filled(size, Wide {}),
-    lost_earlier: List.filled(size, Moments {}),
-    lost_later: List.filled(size, Moments {}),
-    gapped: List.filled(size, GappedSums {}),
+    lost: List.filled(size, PairSums {}),
+    gapped: List.filled(size, PairSums {}),
   }
 }
 
@@ -73,34 +61,22 @@ pub fn Tally.add(edit self, earlier: Line, later: Line) {
       @follows_at(done, old self, past[done].exact(), now.exact(), width)
     }
 
-    invariant @lost_products[lag..] == (old @lost_products)[lag..]
-    invariant @lost_earlier[lag..] == (old @lost_earlier)[lag..]
-    invariant @lost_later[lag..] == (old @lost_later)[lag..]
+    invariant @lost[lag..] == (old @lost)[lag..]
     invariant @gapped[lag..] == (old @gapped)[lag..]
 
     weight = min(reading.count, now.count)
     if weight == width { continue }
-    @lost_products[lag].add(i128(reading.value) * now.value, width - weight)
-    @lost_earlier[lag].add_lost(reading, width, weight)
-    @lost_later[lag].add_lost(now, width, weight)
+    @lost[lag].add_lost(reading, now, width, weight)
     if weight != 0 { @gapped[lag].add(reading, now, weight) }
   }
 }
 
-fn GappedSums.add(edit self, earlier: Reading, later: Reading, weight: Int) {
-  claim @exact() == (old self).exact().with_pair(earlier.exact(), later.exact(), weight)
-
-  @products.add(i128(earlier.value) * later.value, weight)
-  @earlier.add(earlier, weight)
-  @later.add(later, weight)
-}
-
 // This is only for the finest level, where each pair weighs 1.
 pub fn Tally.exact_sums(self, later: Line, lag: Int) -> ExactSums {
-  ExactSums { pairs: later.total.weight - @lost_later[lag].weight, products: @products[lag] }
+  ExactSums { pairs: later.total.weight - @lost[lag].later.weight, products: @products[lag] }
 }
 
-// Returns the sums at each lag.
+// Returns the sums at each lag, over the pairs in which both readings were present.
 pub fn Tally.sums(self, earlier: Line, later: Line) -> List<PairSums> {
   require earlier.size == @products.size
   claim result.size == earlier.size
@@ -111,13 +87,13 @@ pub fn Tally.sums(self, earlier: Line, later: Line) -> List<PairSums> {
   for lag, reading in earlier.recent() {
     invariant waiting.exact() == earlier.newest_totals(lag)
 
-    at_full_weight = Integer.from_i128(@products[lag]).mul_int(later.width)
-    sums.push(PairSums {
-      products: at_full_weight.sub(@lost_products[lag].integer()),
-      earlier: earlier.total.without(waiting).without(@lost_earlier[lag]),
-      later: later.total.without(@lost_later[lag]),
-    })
+    at_full_weight = PairSums {
+      products: Wide.of(@products[lag], later.width),
+      earlier: earlier.total.without(waiting),
+      later: later.total,
+    }
 
+    sums.push(at_full_weight.without(@lost[lag]))
     waiting.add(reading, earlier.width)
   }
 
@@ -129,23 +105,10 @@ pub fn Tally.without_gapped(self, lag: Int, all: PairSums) -> PairSums {
   require 0 <= lag < @products.size
   claim result.exact() == all.exact().minus(@gapped_at(lag))
 
-  gapped = @gapped[lag]
-  PairSums {
-    products: all.products.sub(gapped.products.integer()),
-    earlier: all.earlier.without(gapped.earlier),
-    later: all.later.without(gapped.later),
-  }
+  all.without(@gapped[lag])
 }
 
 pub spec fn Tally.size(self) -> Size { @products.size }
-
-pub spec fn PairSums.exact(self) -> PairTotals {
-  PairTotals { products: @products.value(), earlier: @earlier.exact(), later: @later.exact() }
-}
-
-spec fn GappedSums.exact(self) -> PairTotals {
-  PairTotals { products: @products.exact(), earlier: @earlier.exact(), later: @later.exact() }
-}
 
 pub spec fn Tally.gapped_at(self, lag: Int) -> PairTotals {
   if 0 <= lag < @gapped.size { @gapped[lag].exact() } else { PairTotals {} }
@@ -153,12 +116,13 @@ pub spec fn Tally.gapped_at(self, lag: Int) -> PairTotals {
 
 pub spec fn Tally.totals_at(self, lag: Int, earlier: Line, later: Line) -> PairTotals {
   if not (0 <= lag < @products.size) { return PairTotals {} }
-  had_partners = earlier.total.exact().minus(earlier.newest_totals(lag))
-  PairTotals {
-    products: @products[lag] * later.width - @lost_products[lag].exact(),
-    earlier: had_partners.minus(@lost_earlier[lag].exact()),
-    later: later.total.exact().minus(@lost_later[lag].exact()),
+  at_full_weight = PairTotals {
+    products: @products[lag] * later.width,
+    earlier: earlier.total.exact().minus(earlier.newest_totals(lag)),
+    later: later.total.exact(),
   }
+
+  at_full_weight.minus(@lost[lag].exact())
 }
 
 // Whether this tally is `before` with the pairs that the later line's newest reading makes.
@@ -179,14 +143,9 @@ spec fn Tally.follows_at(
   width: Int,
 ) -> Bool {
   if not (0 <= lag < @products.size and lag < before.products.size) { return false }
-  product = partner.value * now.value
   weight = min(partner.count, now.count)
-  @products[lag] == before.products[lag] + product
-    and @lost_products[lag].exact()
-      == before.lost_products[lag].exact() + product * (width - weight)
-    and @lost_earlier[lag].exact()
-      == before.lost_earlier[lag].exact().plus(lost(partner, width, weight))
-    and @lost_later[lag].exact() == before.lost_later[lag].exact().plus(lost(now, width, weight))
+  @products[lag] == before.products[lag] + partner.value * now.value
+    and @lost[lag].exact() == before.lost[lag].exact().with_lost(partner, now, width, weight)
     and @gapped_at(lag)
       == before.gapped_at(lag).with_pair(partner, now, if weight == width { 0 } else { weight })
 }
@@ -200,9 +159,9 @@ spec fn Tally.matches_at(self, lag: Int, earlier: [Average], later: [Average], w
   paired = pair_totals(earlier, later, lag)
   0 <= lag < @products.size
     and @products[lag] == plain_products(earlier, later, lag)
-    and @products[lag] * width - @lost_products[lag].exact() == paired.products
-    and totals(earlier, width, lag).minus(@lost_earlier[lag].exact()) == paired.earlier
-    and totals(later, width, 0).minus(@lost_later[lag].exact()) == paired.later
+    and @products[lag] * width - @lost[lag].products.exact() == paired.products
+    and totals(earlier, width, lag).minus(@lost[lag].earlier.exact()) == paired.earlier
+    and totals(later, width, 0).minus(@lost[lag].later.exact()) == paired.later
     and paired.minus(@gapped_at(lag)) == gapless_totals(earlier, later, width, lag)
 }
 

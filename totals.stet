@@ -70,6 +70,20 @@ pub spec fn PairTotals.with_pair(self, x: Average, y: Average, weight: Int) -> P
   }
 }
 
+pub spec fn PairTotals.with_lost(
+  self,
+  x: Average,
+  y: Average,
+  width: Int,
+  weight: Int,
+) -> PairTotals {
+  PairTotals {
+    products: @products + x.value * y.value * (width - weight),
+    earlier: @earlier.plus(lost(x, width, weight)),
+    later: @later.plus(lost(y, width, weight)),
+  }
+}
+
 pub spec fn PairTotals.minus(self, part: PairTotals) -> PairTotals {
   PairTotals {
     products: @products - part.products,

@@ -7,6 +7,14 @@ const step = 1 << 62
 // It stands for high * step + low. Nothing is carried from one to the other.
 pub data Wide { high: i128 = 0, low: i128 = 0 }
 
+// Unlike `add`, this takes any i128.
+pub fn Wide.of(value: i128, weight: Int) -> Wide {
+  claim result.exact() == value * weight
+
+  high = value >> 62
+  Wide { high: high * weight, low: (value - high * step) * weight }
+}
+
 // The value has to be within 2^124 of 0.
 pub fn Wide.add(edit self, value: i128, weight: Int) {
   claim @exact() == (old self).exact() + value * weight
