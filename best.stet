@@ -1,6 +1,9 @@
 // Decides at which delay two streams agree best, or why none can be named.
 
 import ./curve { Point, is_reliable, is_trusted, is_undefined, shows_constant }
+import ./peak_rules {
+  clears_margin, is_convincing, is_local_best, is_peak, is_surrounded, qualifies, stands_out,
+}
 import ./settings { Settings }
 
 pub type BestDelay =
@@ -75,56 +78,9 @@ fn winner(points: [Point], settings: Settings) -> Point? {
   best
 }
 
-// Whether the curve can be seen to rise no higher on either side of a point.
-pub fn is_peak(center: Point, points: [Point], settings: Settings) -> Bool {
-  claim result
-    == (is_surrounded(center, points, settings) and is_local_best(center, points, settings))
-
-  height = center.correlation else return false
-  neighbors = points.filter(point => is_beside(point, center) and is_trusted(point, settings))
-  neighbors.any(point => point.delay < center.delay)
-    and neighbors.any(point => point.delay > center.delay)
-    and not neighbors.any(point => point.correlation is some(beside) and beside > height)
-}
-
-// Whether a point's level falls away by its margin somewhere on each side of it.
-fn clears_margin(center: Point, points: [Point], settings: Settings) -> Bool {
-  claim result == stands_out(center, points, settings)
-
-  weaker = points.filter(point => is_weaker_by_margin(point, center, settings))
-  weaker.any(point => point.delay < center.delay)
-    and weaker.any(point => point.delay > center.delay)
-}
-
-// Whether a point lets another one stand out, on the side that it's on.
-pub fn is_weaker_by_margin(point: Point, center: Point, settings: Settings) -> Bool {
-  claim result == is_well_below(point, center, settings)
-
-  strength = center.strength else return false
-  margin = 5.0 * (1.0 - strength * strength) / F64(center.pairs).sqrt()
-
-  // A strength of 1 has no margin, but a level that's 1 all along still has no peak.
-  point.resolution == center.resolution
-    and is_trusted(point, settings)
-    and point.strength is some(other)
-    and other < strength
-    and strength - other >= margin
-}
-
-fn is_beside(point: Point, center: Point) -> Bool {
-  point.resolution == center.resolution and (point.delay - center.delay).abs() == center.resolution
-}
-
 // Whether a point is on the next level up from another, and within a step of it.
 fn is_just_above(point: Point, below: Point) -> Bool {
   point.resolution == 2 * below.resolution and (point.delay - below.delay).abs() <= point.resolution
-}
-
-pub fn qualifies(point: Point, settings: Settings) -> Bool {
-  is_trusted(point, settings)
-    and not point.is_from_gaps
-    and point.strength is some(strength)
-    and strength >= settings.min_strength
 }
 
 // A tie goes to the finer point, then to the shorter delay, and then to the positive one.
@@ -149,46 +105,6 @@ fn reaches_max_delay(points: [Point], settings: Settings) -> Bool {
   ready = points.filter(point => point.pairs >= settings.min_pairs)
   ready.any(point => point.delay >= settings.max_delay)
     and ready.any(point => point.delay <= -settings.max_delay)
-}
-
-// The spec's rule for a delay that may be named.
-pub spec fn is_convincing(point: Point, settings: Settings) -> Bool {
-  point.correlation is not none
-    and point.pairs >= settings.min_pairs
-    and not point.is_from_gaps
-    and point.strength is some(strength)
-    and strength >= settings.min_strength
-}
-
-// Whether no reliable point a step from this one, on its level, agrees better.
-pub spec fn is_local_best(best: Point, points: [Point], settings: Settings) -> Bool {
-  height = best.correlation else return false
-  every point in points {
-    if point.resolution == best.resolution
-        and (point.delay - best.delay).abs() == best.resolution
-        and is_reliable(point, settings) {
-      point.correlation is some(beside) and beside <= height
-    }
-  }
-}
-
-// Whether its level has a point on each side, however far off, that's weaker by its margin.
-pub spec fn stands_out(best: Point, points: [Point], settings: Settings) -> Bool {
-  (any point in points {
-    point.delay < best.delay and is_well_below(point, best, settings)
-  })
-    and any point in points {
-      point.delay > best.delay and is_well_below(point, best, settings)
-    }
-}
-
-pub spec fn is_well_below(point: Point, best: Point, settings: Settings) -> Bool {
-  top = best.strength else return false
-  low = point.strength else return false
-  point.resolution == best.resolution
-    and is_reliable(point, settings)
-    and low < top
-    and top - low >= 5.0 * (1.0 - top * top) / F64(best.pairs).sqrt()
 }
 
 // Whether each direction has a point at or beyond max_delay with enough pairs.
@@ -248,15 +164,4 @@ spec fn settled(start: Point, points: [Point], settings: Settings) -> Point? {
   })
 
   settled(try highest(nearby, settings), points, settings)
-}
-
-pub spec fn is_surrounded(center: Point, points: [Point], settings: Settings) -> Bool {
-  has_reliable(center.delay - center.resolution, center.resolution, points, settings)
-    and has_reliable(center.delay + center.resolution, center.resolution, points, settings)
-}
-
-spec fn has_reliable(delay: Int, resolution: Int, points: [Point], settings: Settings) -> Bool {
-  any point in points {
-    point.delay == delay and point.resolution == resolution and is_reliable(point, settings)
-  }
 }

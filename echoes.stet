@@ -2,13 +2,14 @@
 
 part proofs/echoes
 
-import ./best { beats, is_convincing, is_local_best, is_surrounded, outranks, stands_out }
+import ./best { beats, outranks }
 import ./curve { Point, is_reliable, is_trusted, is_undefined, shows_constant }
 import ./levels { is_spaced }
-import ./peaks {
-  Peak, find_peaks, is_echo, is_estimate, is_found, is_inverted, is_upright, seen_from, sets_off,
-  turned_for,
+import ./peak_rules {
+  is_convincing, is_echo, is_inverted, is_local_best, is_surrounded, is_upright, seen_from,
+  sets_off, stands_out, turned_for,
 }
+import ./peaks { Peak, find_peaks, is_estimate, is_found }
 import ./settings { Settings }
 
 pub type Echoes =

@@ -5,7 +5,7 @@
 
 pub module
 
-import ./best { has_looked_everywhere, is_best_delay, is_local_best, stands_out }
+import ./best { has_looked_everywhere, is_best_delay }
 import ./curve
 import ./direct { is_constant, pair_count, pairs_at, product_sum }
 import ./direction { Direction }
@@ -13,6 +13,7 @@ import ./echoes { are_echoes, find_echoes, is_strong }
 import ./forgetting { is_forgetting_time, names_only_paired, never_earlier, passes_over_none }
 import ./levels { has_both_ways, has_lags, is_spaced, measure, mirrored }
 import ./measured { is_measured }
+import ./peak_rules { is_local_best, stands_out }
 import ./proofs/constant { constant_has_no_variance, constant_is_undefined }
 import ./selection { is_in_order, sharpest }
 import ./sensor { are_corrected, corrected, is_all_noise, share_of, signal_share, variance_of }

@@ -1,8 +1,10 @@
-// Finds the peaks of every level, upright and inverted, by the tests that a best delay has to pass.
+// Finds the peaks of every level, upright and inverted, with their estimates and spans.
 
-import ./best { is_convincing, is_peak, is_weaker_by_margin, is_well_below, qualifies }
-import ./curve { Correlation, Point, is_reliable }
+import ./curve { Point }
 import ./levels { is_spaced }
+import ./peak_rules {
+  height_for, is_echo, is_neighbor, is_peak, is_weaker_by_margin, qualifies, seen_from, sets_off,
+}
 import ./settings { Settings }
 
 pub data Peak {
@@ -101,21 +103,6 @@ fn peak_at(level: [Point], at: Int, settings: Settings) -> Peak? {
   Peak { point, estimate, after: after.delay, before: before.delay }
 }
 
-pub fn is_inverted(point: Point) -> Bool { point.strength is some(strength) and strength < 0.0 }
-
-// Turns a point's signs if the peak is inverted, so that every peak can be judged as an upright
-// one.
-pub fn seen_from(peak: Point, point: Point) -> Point {
-  claim identical(result, turned_for(peak, point))
-
-  if not is_inverted(peak) { return point }
-  Point {
-    ..point,
-    correlation: point.correlation.map(correlation => -correlation),
-    strength: point.strength.map(strength => -strength),
-  }
-}
-
 // Where two lines of equal and opposite slope through the three points meet. A sharp echo is shared
 // between the points beside it in proportion to how near it is, so its top is a corner.
 fn estimate_between(earlier: Point, center: Point, later: Point) -> F64 {
@@ -127,45 +114,6 @@ fn estimate_between(earlier: Point, center: Point, later: Point) -> F64 {
 
 fn height(point: Point) -> F64 {
   point.correlation else panic("a peak and its neighbors have correlations")
-}
-
-// Whether a point is a peak, upright or inverted. These rules share nothing with the code above.
-pub spec fn is_echo(peak: Point, points: [Point], settings: Settings) -> Bool {
-  opaque
-
-  is_convincing(turned_for(peak, peak), settings)
-    and (any point in points { is_low_neighbor(point, peak, -1, settings) })
-    and (any point in points { is_low_neighbor(point, peak, 1, settings) })
-    and (any point in points { point.delay < peak.delay and sets_off(point, peak, settings) })
-    and any point in points { point.delay > peak.delay and sets_off(point, peak, settings) }
-}
-
-spec fn is_low_neighbor(point: Point, peak: Point, side: Int, settings: Settings) -> Bool {
-  is_neighbor(point, peak, side)
-    and is_reliable(point, settings)
-    and height_for(peak, point) <= height_for(peak, peak)
-}
-
-spec fn is_neighbor(point: Point, peak: Point, side: Int) -> Bool {
-  point.resolution == peak.resolution and point.delay == peak.delay + side * peak.resolution
-}
-
-// Whether a point lets a peak stand out.
-pub spec fn sets_off(point: Point, peak: Point, settings: Settings) -> Bool {
-  is_well_below(turned_for(peak, point), turned_for(peak, peak), settings)
-}
-
-pub spec fn is_upright(point: Point) -> Bool { (point.strength else 0.0) >= 0.0 }
-
-pub spec fn turned_for(peak: Point, point: Point) -> Point {
-  if is_upright(peak) { return point }
-  Point { ..point, correlation: negated(point.correlation), strength: negated(point.strength) }
-}
-
-spec fn negated(value: Correlation?) -> Correlation? { -(try value) }
-
-spec fn height_for(peak: Point, point: Point) -> F64 {
-  turned_for(peak, point).correlation else 0.0
 }
 
 pub spec fn is_estimate(estimate: F64, peak: Point, points: [Point]) -> Bool {
