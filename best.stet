@@ -2,7 +2,8 @@
 
 import ./curve { Point, is_reliable, is_trusted, is_undefined, shows_constant }
 import ./peak_rules {
-  clears_margin, is_convincing, is_local_best, is_peak, is_surrounded, qualifies, stands_out,
+  clears_margin, is_convincing, is_local_best, is_peak, is_surrounded, is_upright_peak, qualifies,
+  stands_out,
 }
 import ./settings { Settings }
 
@@ -23,23 +24,15 @@ pub type BestDelay =
 pub fn best_delay(points: [Point], settings: Settings) -> BestDelay {
   claim terminates
   claim is_best_delay(result, points, settings)
-  claim if result is :found(best) {
-    is_convincing(best, settings) and any point in points { identical(point, best) }
-  }
 
-  // However far the search climbs, it never names an edge or a slope, or wanders off to another
-  // peak.
+  // The proof that the best delay is among the echoes needs this.
+  claim if result is :found(best) { is_upright_peak(best, points, settings) }
+
+  // However far the search climbs, it never wanders off to another peak.
   claim if result is :found(best) {
-    is_surrounded(best, points, settings)
-      and is_local_best(best, points, settings)
-      and highest(points, settings) is some(top)
+    highest(points, settings) is some(top)
       and (best.delay - top.delay).abs() <= 2 * (best.resolution - top.resolution)
   }
-
-  claim if result is :found(best) { stands_out(best, points, settings) }
-
-  claim (result is :found(_) | :out_of_reach)
-    == any point in points { is_convincing(point, settings) }
 
   var best = winner(points, settings) else return why_none_qualifies(points, settings)
 

@@ -6,8 +6,7 @@ import ./best { beats, outranks }
 import ./curve { Point, is_reliable, is_trusted, is_undefined, shows_constant }
 import ./levels { is_spaced }
 import ./peak_rules {
-  is_convincing, is_echo, is_inverted, is_local_best, is_surrounded, is_upright, seen_from,
-  sets_off, stands_out, turned_for,
+  is_echo, is_inverted, is_upright, is_upright_peak, seen_from, sets_off, turned_for,
 }
 import ./peaks { Peak, find_peaks, is_estimate, is_found }
 import ./settings { Settings }
@@ -199,13 +198,4 @@ pub spec fn is_strong(point: Point, settings: Settings) -> Bool {
     and not point.is_from_gaps
     and point.strength is some(strength)
     and strength.abs() >= settings.min_strength
-}
-
-// What `best_delay` claims of the point that it names.
-spec fn is_upright_peak(best: Point, points: [Point], settings: Settings) -> Bool {
-  (any point in points { identical(point, best) })
-    and is_convincing(best, settings)
-    and is_surrounded(best, points, settings)
-    and is_local_best(best, points, settings)
-    and stands_out(best, points, settings)
 }

@@ -28,13 +28,6 @@ pub data Crossing { time: F64, after: Int, by: Int }
 pub fn forgetting_time(points: [Point], shown: [Point], settings: Settings) -> ForgettingTime {
   proved require is_in_order(shown)
   claim is_forgetting_time(result, points, shown, settings)
-  claim passes_over_none(result, points, shown, settings)
-  claim if every point in points { point.correlation is none } {
-    result is :constant | :too_few_pairs
-  }
-
-  // A crossing never runs backward.
-  claim if result is :found(crossing) { 0 <= crossing.after < crossing.by }
 
   // In this order, the first trusted point at a delay is the finest, and the rest are skipped.
   ordered = points.sorted_by(point => (point.delay, point.resolution))

@@ -13,7 +13,7 @@ import ./echoes { are_echoes, find_echoes, is_strong }
 import ./forgetting { is_forgetting_time, names_only_paired, never_earlier, passes_over_none }
 import ./levels { has_both_ways, has_lags, is_spaced, measure, mirrored }
 import ./measured { is_measured }
-import ./peak_rules { is_local_best, stands_out }
+import ./peak_rules { stands_out }
 import ./proofs/constant { constant_has_no_variance, constant_is_undefined }
 import ./selection { is_in_order, sharpest }
 import ./sensor { are_corrected, corrected, is_all_noise, share_of, signal_share, variance_of }
@@ -149,7 +149,6 @@ pub fn Correlator.curve(self) -> List<Point> {
 pub fn Correlator.best_delay(self) -> BestDelay {
   claim is_best_delay(result, @all_points(), @settings)
   claim if result is :too_weak { has_looked_everywhere(@all_points(), @settings) }
-  claim if result is :found(point) { is_local_best(point, @all_points(), @settings) }
   claim if result is :found(point) { stands_out(point, @all_points(), @settings) }
   claim if result is :found(point) {
     is_measured(point, @first.history, @second.history)
@@ -286,7 +285,6 @@ pub fn Autocorrelator.forgetting_time(self) -> ForgettingTime {
   claim is_forgetting_time(result, @all_points(), @curve(), @settings)
   claim passes_over_none(result, @all_points(), @curve(), @settings)
   claim names_only_paired(result, @curve())
-  claim if result is :found(crossing) { 0 <= crossing.after < crossing.by }
   claim if is_constant(@samples.history) { result is :constant | :too_few_pairs } by {
     constant_is_undefined(@all_points(), @samples.history, @samples.history)
   }

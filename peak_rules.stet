@@ -101,6 +101,15 @@ pub spec fn is_well_below(point: Point, best: Point, settings: Settings) -> Bool
     and top - low >= 5.0 * (1.0 - top * top) / F64(best.pairs).sqrt()
 }
 
+// Whether this is one of the points, and passes all three tests as it stands.
+pub spec fn is_upright_peak(best: Point, points: [Point], settings: Settings) -> Bool {
+  (any point in points { identical(point, best) })
+    and is_convincing(best, settings)
+    and is_surrounded(best, points, settings)
+    and is_local_best(best, points, settings)
+    and stands_out(best, points, settings)
+}
+
 pub fn is_inverted(point: Point) -> Bool { point.strength is some(strength) and strength < 0.0 }
 
 pub spec fn is_upright(point: Point) -> Bool { (point.strength else 0.0) >= 0.0 }
