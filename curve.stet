@@ -26,20 +26,24 @@ pub data Point {
 
 // Whether a conclusion may rest on this point.
 pub fn is_trusted(point: Point, settings: Settings) -> Bool {
+  claim result == is_trusted_spec(point, settings)
+
   point.pairs >= settings.min_pairs and point.correlation is not none
+}
+
+// A function's `_spec` is its rule written a second time, for claims to use. The two share no code,
+// so that one slip can't change both.
+pub spec fn is_trusted_spec(point: Point, settings: Settings) -> Bool {
+  point.correlation is not none and settings.min_pairs <= point.pairs
 }
 
 // Whether no point has a correlation, though one has the two pairs that it would take.
 pub fn shows_constant(points: [Point]) -> Bool {
+  claim result == shows_constant_spec(points)
+
   points.all(point => point.correlation is none) and points.any(point => point.pairs >= 2)
 }
 
-// The claims' own versions of `is_trusted` and `shows_constant`, so that a slip in one can't change
-// both the code and its rule.
-pub spec fn is_reliable(point: Point, settings: Settings) -> Bool {
-  point.correlation is not none and settings.min_pairs <= point.pairs
-}
-
-pub spec fn is_undefined(points: [Point]) -> Bool {
+pub spec fn shows_constant_spec(points: [Point]) -> Bool {
   (every point in points { point.correlation is none }) and any point in points { point.pairs > 1 }
 }

@@ -31,7 +31,7 @@ pub fn Direction.add(edit self, earlier: Stream, later: Stream, levels: Size) {
   }
 
   prove every level in levels..@tallies.size {
-    is_level(@tallies[level], level, earlier.history, later.history)
+    is_level_tally(@tallies[level], level, earlier.history, later.history)
   } by {
     level_waits(@tallies[level], level, earlier.history, later.history)
   }
@@ -44,11 +44,11 @@ pub fn Direction.exact_sums(self, later: Stream, lag: Int) -> ExactSums {
 pub spec fn Direction.line_sizes(self) -> [Size] { @tallies.map(tally => tally.size()) }
 
 pub spec fn Direction.has_seen(self, earlier: [i32?], later: [i32?]) -> Bool {
-  every level, tally in @tallies { is_level(tally, level, earlier, later) }
+  every level, tally in @tallies { is_level_tally(tally, level, earlier, later) }
 }
 
 // Whether this is a level's tally, for streams that have had these samples.
-pub spec fn is_level(tally: Tally, level: Int, earlier: [i32?], later: [i32?]) -> Bool {
+pub spec fn is_level_tally(tally: Tally, level: Int, earlier: [i32?], later: [i32?]) -> Bool {
   opaque
 
   level >= 0
@@ -59,9 +59,9 @@ proof fn level_keeps_up(before: Tally, after: Tally, level: Int, earlier: Stream
   require earlier.history.size == later.history.size >= 1
   require 0 <= level < earlier.lines.size == later.lines.size
   require finishes_block(later.history.size, level)
-  require is_level(before, level, without_last(earlier.history), without_last(later.history))
+  require is_level_tally(before, level, without_last(earlier.history), without_last(later.history))
   require after.follows(before, earlier.lines[level], later.lines[level])
-  claim is_level(after, level, earlier.history, later.history)
+  claim is_level_tally(after, level, earlier.history, later.history)
 
   spec width = 1 << level
   one_sample_more(earlier.history, width)
@@ -78,8 +78,8 @@ proof fn level_keeps_up(before: Tally, after: Tally, level: Int, earlier: Stream
 
 proof fn level_waits(tally: Tally, level: Int, earlier: [i32?], later: [i32?]) {
   require earlier.size == later.size >= 1, not finishes_block(later.size, level)
-  require is_level(tally, level, without_last(earlier), without_last(later))
-  claim is_level(tally, level, earlier, later)
+  require is_level_tally(tally, level, without_last(earlier), without_last(later))
+  claim is_level_tally(tally, level, earlier, later)
 
   one_sample_more(earlier, 1 << level)
   one_sample_more(later, 1 << level)

@@ -2,11 +2,11 @@
 
 part proofs/echoes
 
-import ./best { beats, outranks }
-import ./curve { Point, is_reliable, is_trusted, is_undefined, shows_constant }
+import ./best { beats, beats_spec }
+import ./curve { Point, is_trusted, is_trusted_spec, shows_constant, shows_constant_spec }
 import ./levels { is_spaced }
 import ./peak_rules {
-  is_echo, is_inverted, is_upright, is_upright_peak, seen_from, sets_off, turned_for,
+  is_inverted, is_peak, is_upright, is_upright_peak, seen_from, seen_from_spec, sets_off,
 }
 import ./peaks { Peak, find_peaks, is_estimate, is_found }
 import ./settings { Settings }
@@ -45,7 +45,7 @@ fn list_echoes(points: [Point], first: Point?, settings: Settings) -> List<Echo>
   proved require is_spaced(points)
   claim is_echo_list(result, points, first, settings)
   claim every echo in result { is_strong(echo.point, settings) } by {
-    echo_is_strong(echo.point, points, settings)
+    peak_is_strong(echo.point, points, settings)
   }
 
   claim if first is some(best) and is_upright_peak(best, points, settings) {
@@ -90,15 +90,20 @@ fn without_repeats(peaks: [Peak]) -> List<Peak> {
 
 fn goes_before(a: Point, b: Point, first: Point?) -> Bool {
   claim if a.correlation is not none and b.correlation is not none {
-    result == has_earlier_turn(a, b, first)
+    result == goes_before_spec(a, b, first)
   }
 
   b != first and (a == first or beats(seen_from(a, a), seen_from(b, b)))
 }
 
+spec fn goes_before_spec(a: Point, b: Point, first: Point?) -> Bool {
+  if b == first { return false }
+  a == first or beats_spec(seen_from_spec(a, a), seen_from_spec(b, b))
+}
+
 fn is_same_echo(a: Peak, b: Peak) -> Bool {
   is_inverted(a.point) == is_inverted(b.point)
-    and (a.after < b.point.delay < a.before or b.after < a.point.delay < b.before)
+    and (a.span_start < b.point.delay < a.span_end or b.span_start < a.point.delay < b.span_end)
 }
 
 // The whole rule. It shares nothing with the code above.
@@ -110,15 +115,15 @@ pub spec fn are_echoes(
   settings: Settings,
 ) -> Bool {
   has_list = match streams {
-    :one => any point in points { point.delay > 0 and is_reliable(point, settings) }
-    :two => any point in points { is_reliable(point, settings) }
+    :one => any point in points { point.delay > 0 and is_trusted_spec(point, settings) }
+    :two => any point in points { is_trusted_spec(point, settings) }
   }
 
   if has_list {
     return answer is :found(list) and is_echo_list(list, points, first, settings)
   }
 
-  if is_undefined(points) { answer is :constant } else { answer is :too_few_pairs }
+  if shows_constant_spec(points) { answer is :constant } else { answer is :too_few_pairs }
 }
 
 spec fn is_echo_list(list: [Echo], points: [Point], first: Point?, settings: Settings) -> Bool {
@@ -131,7 +136,7 @@ spec fn is_echo_list(list: [Echo], points: [Point], first: Point?, settings: Set
 pub spec fn are_all_peaks(list: [Echo], points: [Point], settings: Settings) -> Bool {
   every echo in list {
     (any point in points { identical(point, echo.point) })
-      and is_echo(echo.point, points, settings)
+      and is_peak(echo.point, points, settings)
       and is_estimate(echo.estimate, echo.point, points)
   }
 }
@@ -152,10 +157,10 @@ pub spec fn leaves_none_out(
   settings: Settings,
 ) -> Bool {
   every peak in points {
-    if is_echo(peak, points, settings) {
+    if is_peak(peak, points, settings) {
       any echo in list {
         are_one_echo(peak, echo.point, points, settings)
-          and not has_earlier_turn(peak, echo.point, first)
+          and not goes_before_spec(peak, echo.point, first)
       }
     }
   }
@@ -169,11 +174,6 @@ pub spec fn is_by_delay(list: [Echo]) -> Bool {
       a.delay < b.delay or (a.delay == b.delay and a.resolution <= b.resolution)
     }
   }
-}
-
-spec fn has_earlier_turn(a: Point, b: Point, first: Point?) -> Bool {
-  if b == first { return false }
-  a == first or outranks(turned_for(a, a), turned_for(b, b))
 }
 
 spec fn are_one_echo(a: Point, b: Point, points: [Point], settings: Settings) -> Bool {

@@ -2,7 +2,7 @@
 
 part proofs/forgetting
 
-import ./curve { Point, is_reliable, is_trusted, is_undefined, shows_constant }
+import ./curve { Point, is_trusted, is_trusted_spec, shows_constant, shows_constant_spec }
 import ./selection { is_in_order }
 import ./sensor { Share, are_corrected, divided }
 import ./settings { Settings }
@@ -38,7 +38,9 @@ pub fn forgetting_time(points: [Point], shown: [Point], settings: Settings) -> F
     invariant after >= 0 and identical(judged(after, points, shown, settings), some(remembered))
     invariant remembers_until(after, points, shown, settings)
     invariant every done in ordered[..at] {
-      if is_reliable(done, settings) and is_paired_spec(done.delay, shown) { done.delay <= after }
+      if is_trusted_spec(done, settings) and is_paired_spec(done.delay, shown) {
+        done.delay <= after
+      }
     }
 
     if point.delay <= after or not is_trusted(point, settings) { continue }
@@ -79,7 +81,7 @@ pub spec fn passes_over_none(
   settings: Settings,
 ) -> Bool {
   every point in points {
-    if point.delay > 0 and is_reliable(point, settings) and is_paired_spec(point.delay, shown) {
+    if point.delay > 0 and is_trusted_spec(point, settings) and is_paired_spec(point.delay, shown) {
       match answer {
         :found(crossing) => point.delay <= crossing.after or point.delay >= crossing.by
         :longer_than(longest) => point.delay <= longest
@@ -120,12 +122,12 @@ pub spec fn is_forgetting_time(
         and judged(longest, points, shown, settings) is not none
         and remembers_until(longest, points, shown, settings)
     }
-    :constant => is_undefined(points)
-    :too_few_pairs => not is_undefined(points)
+    :constant => shows_constant_spec(points)
+    :too_few_pairs => not shows_constant_spec(points)
   }
 }
 
-// The correlation of the finest reliable point at a delay, unless the curve has no pairs there. At
+// The correlation of the finest trusted point at a delay, unless the curve has no pairs there. At
 // delay 0, it's always 1.
 spec fn judged(delay: Int, points: [Point], shown: [Point], settings: Settings) -> F64? {
   if delay == 0 { return 1.0 }
@@ -136,8 +138,8 @@ spec fn judged(delay: Int, points: [Point], shown: [Point], settings: Settings) 
 }
 
 spec fn is_finest(point: Point, points: [Point], settings: Settings) -> Bool {
-  is_reliable(point, settings) and every other in points {
-    if other.delay == point.delay and is_reliable(other, settings) {
+  is_trusted_spec(point, settings) and every other in points {
+    if other.delay == point.delay and is_trusted_spec(other, settings) {
       other.resolution >= point.resolution
     }
   }

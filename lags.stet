@@ -5,7 +5,7 @@
 
 pub module
 
-import ./best { has_looked_everywhere, is_best_delay }
+import ./best { is_best_delay, reaches_max_delay_spec }
 import ./curve
 import ./direct { is_constant, pair_count, pairs_at, product_sum }
 import ./direction { Direction }
@@ -13,7 +13,7 @@ import ./echoes { are_echoes, find_echoes, is_strong }
 import ./forgetting { is_forgetting_time, names_only_paired, never_earlier, passes_over_none }
 import ./levels { has_both_ways, has_lags, is_spaced, measure, mirrored }
 import ./measured { is_measured }
-import ./peak_rules { stands_out }
+import ./peak_rules { stands_out_spec }
 import ./proofs/constant { constant_has_no_variance, constant_is_undefined }
 import ./selection { is_in_order, sharpest }
 import ./sensor { are_corrected, corrected, is_all_noise, share_of, signal_share, variance_of }
@@ -148,8 +148,8 @@ pub fn Correlator.curve(self) -> List<Point> {
 // point that's found may be a coarser one than the curve has for its delay.
 pub fn Correlator.best_delay(self) -> BestDelay {
   claim is_best_delay(result, @all_points(), @settings)
-  claim if result is :too_weak { has_looked_everywhere(@all_points(), @settings) }
-  claim if result is :found(point) { stands_out(point, @all_points(), @settings) }
+  claim if result is :too_weak { reaches_max_delay_spec(@all_points(), @settings) }
+  claim if result is :found(point) { stands_out_spec(point, @all_points(), @settings) }
   claim if result is :found(point) {
     is_measured(point, @first.history, @second.history)
       and point.pairs >= @settings.min_pairs

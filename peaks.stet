@@ -3,7 +3,8 @@
 import ./curve { Point }
 import ./levels { is_spaced }
 import ./peak_rules {
-  height_for, is_echo, is_neighbor, is_peak, is_weaker_by_margin, qualifies, seen_from, sets_off,
+  height_for, is_neighbor, is_peak, is_weaker_by_margin, qualifies, seen_from, sets_off,
+  tops_neighbors,
 }
 import ./settings { Settings }
 
@@ -12,8 +13,8 @@ pub data Peak {
   // Its delay, between the steps of its level.
   estimate: F64,
   // The delays of the nearest points that let it stand out. Its span is strictly between them.
-  after: Int,
-  before: Int,
+  span_start: Int,
+  span_end: Int,
 }
 
 // The points can be of any level, and in any order.
@@ -21,7 +22,7 @@ pub fn find_peaks(points: [Point], settings: Settings) -> List<Peak> {
   proved require is_spaced(points)
   claim every peak in result { is_found(peak, points, settings) }
   claim every point in points {
-    if is_echo(point, points, settings) {
+    if is_peak(point, points, settings) {
       any peak in result { identical(peak.point, point) }
     }
   }
@@ -30,7 +31,7 @@ pub fn find_peaks(points: [Point], settings: Settings) -> List<Peak> {
   var peaks = List<Peak>()
   for at, resolution in resolutions {
     invariant every point in points {
-      if resolutions[..at].has(point.resolution) and is_echo(point, points, settings) {
+      if resolutions[..at].has(point.resolution) and is_peak(point, points, settings) {
         any peak in peaks { identical(peak.point, point) }
       }
     }
@@ -45,7 +46,7 @@ fn peaks_of_level(resolution: Int, points: [Point], settings: Settings) -> List<
   proved require is_spaced(points)
   claim every peak in result { is_found(peak, points, settings) }
   claim every point in points {
-    if point.resolution == resolution and is_echo(point, points, settings) {
+    if point.resolution == resolution and is_peak(point, points, settings) {
       any peak in result { identical(peak.point, point) }
     }
   }
@@ -54,7 +55,7 @@ fn peaks_of_level(resolution: Int, points: [Point], settings: Settings) -> List<
   var peaks = List<Peak>()
   for at in 0..level.size {
     invariant every point in level[..at] {
-      if is_echo(point, points, settings) {
+      if is_peak(point, points, settings) {
         any peak in peaks { identical(peak.point, point) }
       }
     }
@@ -69,7 +70,7 @@ fn peaks_of_level(resolution: Int, points: [Point], settings: Settings) -> List<
 
 fn points_of_level(resolution: Int, points: [Point]) -> List<Point> {
   proved require is_spaced(points)
-  claim is_level(result) and is_level_of(result, resolution, points)
+  claim is_sorted_level(result) and is_level_of(result, resolution, points)
 
   points.filter(point => point.resolution == resolution).sorted_by(point => point.delay)
 }
@@ -77,8 +78,8 @@ fn points_of_level(resolution: Int, points: [Point]) -> List<Point> {
 // A level can be long, so this only looks as far along it as it has to.
 fn peak_at(level: [Point], at: Int, settings: Settings) -> Peak? {
   require 0 <= at < level.size
-  proved require is_level(level)
-  claim (result is not none) == is_echo(level[at], level, settings)
+  proved require is_sorted_level(level)
+  claim (result is not none) == is_peak(level[at], level, settings)
   claim if result is some(peak) {
     identical(peak.point, level[at]) and is_found(peak, level, settings)
   }
@@ -87,20 +88,20 @@ fn peak_at(level: [Point], at: Int, settings: Settings) -> Peak? {
   earlier = seen_from(point, try level.get(at - 1))
   center = seen_from(point, point)
   later = seen_from(point, try level.get(at + 1))
-  if not (qualifies(center, settings) and is_peak(center, [earlier, later], settings)) {
+  if not (qualifies(center, settings) and tops_neighbors(center, [earlier, later], settings)) {
     return none
   }
 
-  after = try level[..at].last_where(other => {
+  start = try level[..at].last_where(other => {
     is_weaker_by_margin(seen_from(point, other), center, settings)
   })
 
-  before = try level[at + 1..].first_where(other => {
+  end = try level[at + 1..].first_where(other => {
     is_weaker_by_margin(seen_from(point, other), center, settings)
   })
 
   estimate = estimate_between(earlier, center, later)
-  Peak { point, estimate, after: after.delay, before: before.delay }
+  Peak { point, estimate, span_start: start.delay, span_end: end.delay }
 }
 
 // Where two lines of equal and opposite slope through the three points meet. A sharp echo is shared
@@ -124,10 +125,10 @@ pub spec fn is_estimate(estimate: F64, peak: Point, points: [Point]) -> Bool {
   }
 }
 
-spec fn estimate_for(peak: Point, before: Point, after: Point) -> F64 {
+spec fn estimate_for(peak: Point, earlier_point: Point, later_point: Point) -> F64 {
   own = height_for(peak, peak)
-  earlier = height_for(peak, before)
-  later = height_for(peak, after)
+  earlier = height_for(peak, earlier_point)
+  later = height_for(peak, later_point)
   if earlier == own and later == own { return F64(peak.delay) }
   F64(peak.delay) + F64(peak.resolution) * (later - earlier) / (2.0 * (own - min(earlier, later)))
 }
@@ -137,28 +138,28 @@ pub spec fn is_found(peak: Peak, points: [Point], settings: Settings) -> Bool {
   opaque
 
   (any point in points { identical(point, peak.point) })
-    and is_echo(peak.point, points, settings)
+    and is_peak(peak.point, points, settings)
     and is_estimate(peak.estimate, peak.point, points)
     and has_span(peak, points, settings)
 }
 
 pub spec fn has_span(peak: Peak, points: [Point], settings: Settings) -> Bool {
-  peak.after < peak.point.delay < peak.before
+  peak.span_start < peak.point.delay < peak.span_end
     and (any point in points {
-      point.delay == peak.after and sets_off(point, peak.point, settings)
+      point.delay == peak.span_start and sets_off(point, peak.point, settings)
     })
     and (any point in points {
-      point.delay == peak.before and sets_off(point, peak.point, settings)
+      point.delay == peak.span_end and sets_off(point, peak.point, settings)
     })
     and every point in points {
-      if peak.after < point.delay < peak.before and point.delay != peak.point.delay {
+      if peak.span_start < point.delay < peak.span_end and point.delay != peak.point.delay {
         not sets_off(point, peak.point, settings)
       }
     }
 }
 
 // Whether the points are all of one level, in order, and at least a step apart.
-spec fn is_level(points: [Point]) -> Bool {
+spec fn is_sorted_level(points: [Point]) -> Bool {
   every later in 0..points.size {
     every earlier in 0..later {
       points[earlier].resolution == points[later].resolution
@@ -179,14 +180,14 @@ spec fn is_level_of(level: [Point], resolution: Int, points: [Point]) -> Bool {
 }
 
 // A peak depends only on its own level.
-proof fn echo_on_level(peak: Point, level: [Point], points: [Point], settings: Settings) {
+proof fn peak_on_level(peak: Point, level: [Point], points: [Point], settings: Settings) {
   require is_level_of(level, peak.resolution, points)
-  claim is_echo(peak, level, settings) == is_echo(peak, points, settings)
+  claim is_peak(peak, level, settings) == is_peak(peak, points, settings)
 }
 
 proof fn found_on_level(peak: Peak, level: [Point], points: [Point], settings: Settings) {
   require is_level_of(level, peak.point.resolution, points), is_found(peak, level, settings)
   claim is_found(peak, points, settings)
 
-  echo_on_level(peak.point, level, points, settings)
+  peak_on_level(peak.point, level, points, settings)
 }

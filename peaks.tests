@@ -20,7 +20,7 @@ fn delays_of(points: [Point], settings: Settings = wanted) -> List<Int> {
 test "a peak keeps its signs, and spans to the nearest point on each side that lets it stand out" {
   level = level_of([0.0, 0.25, 0.74, 0.745, 0.75, 0.73, 0.25, 0.0], sign: each(1.0, -1.0))
   expect find_peaks(each(level, level.reversed()), wanted) is [peak]
-    and (peak.point, peak.after, peak.before) == (level[4], 4, 24)
+    and (peak.point, peak.span_start, peak.span_end) == (level[4], 4, 24)
 }
 
 test "the estimate leans toward the higher neighbor, by up to half a step" {
@@ -65,7 +65,7 @@ test "a peak is dropped if it or a neighbor lacks pairs, a correlation or the sa
 test "a span passes over a point that has too few pairs" {
   var level = level_of([0.0, 0.0, 0.74, 0.75, 0.0])
   level[1].pairs = 9999
-  expect find_peaks(level, wanted) is [peak] and (peak.after, peak.before) == (0, 16)
+  expect find_peaks(level, wanted) is [peak] and (peak.span_start, peak.span_end) == (0, 16)
 }
 
 test "a strength of 0 is upright" {

@@ -14,13 +14,13 @@ proof fn same_by_spans(a: Peak, b: Peak, points: [Point], settings: Settings) {
 spec fn are_in_turn(peaks: [Peak], points: [Point], first: Point?, settings: Settings) -> Bool {
   (every peak in peaks { is_found(peak, points, settings) })
     and (every point in points {
-      if is_echo(point, points, settings) {
+      if is_peak(point, points, settings) {
         any peak in peaks { identical(peak.point, point) }
       }
     })
     and every later in 0..peaks.size {
       every earlier in 0..=later {
-        not has_earlier_turn(peaks[later].point, peaks[earlier].point, first)
+        not goes_before_spec(peaks[later].point, peaks[earlier].point, first)
       }
     }
 }
@@ -46,10 +46,10 @@ spec fn stands_for(kept: [Peak], peaks: [Peak]) -> Bool {
 
 spec fn covers(kept: [Peak], points: [Point], first: Point?, settings: Settings) -> Bool {
   every point in points {
-    if is_echo(point, points, settings) {
+    if is_peak(point, points, settings) {
       any one in kept {
         are_one_echo(point, one.point, points, settings)
-          and not has_earlier_turn(point, one.point, first)
+          and not goes_before_spec(point, one.point, first)
       }
     }
   }
@@ -82,11 +82,11 @@ proof fn first_is_listed(list: [Echo], points: [Point], first: Point?, settings:
   }
 
   if first is some(best) and is_upright_peak(best, points, settings) {
-    prove is_echo(best, points, settings)
+    prove is_peak(best, points, settings)
     prove any echo in list { echo.point == best }
   }
 }
 
-proof fn echo_is_strong(point: Point, points: [Point], settings: Settings) {
-  claim if is_echo(point, points, settings) { is_strong(point, settings) }
+proof fn peak_is_strong(point: Point, points: [Point], settings: Settings) {
+  claim if is_peak(point, points, settings) { is_strong(point, settings) }
 }
