@@ -39,7 +39,8 @@ pub type Crossing = forgetting.Crossing
 pub type Noise = sensor.Noise
 pub type Corrected<Answer> = sensor.Corrected<Answer>
 
-// Another sample could overflow the exact sums. The longer max_delay is, the sooner that happens.
+// Another sample could overflow the exact sums. That takes 2^36 samples, or as few as 2^33 if
+// max_delay is above 800 million.
 pub data Full { capacity: Int }
 
 Full is Shown {

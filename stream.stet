@@ -10,6 +10,13 @@ import ./direct { present_count, without_last }
 import ./line { Line }
 import ./moments { Reading }
 
+// How many bits finer than its standard deviation a block's mean is kept. Each bit more would
+// quarter a stream's capacity.
+const precision_bits = 14
+
+// A product of two samples is at most 2^62, and a sum has to stay within 2^126.
+const spare_bits = 126 - 62
+
 pub type Stream {
   pub readonly lines: List<Line>,
   // Each level's latest block, while it waits for the next one to make a block of the level above.
@@ -30,14 +37,15 @@ pub fn Stream.new(line_sizes: [Size]) -> Stream {
   claim result.history.size == 0
   claim result.line_sizes() == line_sizes
 
-  // A product is at most 2^62 times the square of its level's scale, and level n has one for every
-  // 2^n samples. That's at most 2^90 a sample, or 2^(62 + n), so these sums stay within 2^126.
+  // A product grows by the square of its level's scale, but level n has only one for every 2^n
+  // samples. So for each sample, scaling takes at most this many of the spare bits.
   top_level = line_sizes.size - 1
+  scaling_bits = max(top_level, 2 * precision_bits)
   Stream {
     lines: List.filled_by(line_sizes.size, level => Line.new(line_sizes[level], 1 << level)),
     halves: List.filled(line_sizes.size, Block {}),
     size: 0,
-    capacity: 1 << min(64 - top_level, 36),
+    capacity: 1 << (spare_bits - scaling_bits),
   }
 }
 
@@ -110,7 +118,7 @@ fn scale_at(level: Int) -> Int {
     result == scale_of(1 << level) and result == (result >> level) * (1 << level)
   }
 
-  1 << max(level, 14 + level / 2)
+  1 << max(level, precision_bits + level / 2)
 }
 
 // Scaling makes the mean and variance of a block with no gaps whole numbers. Those of any other are

@@ -1,6 +1,7 @@
 // No test could add enough samples to reach these limits.
 
 import ./moments { Moments }
+import ./settings { Settings }
 
 pub fn skip_to(edit stream: Stream, size: Int) { stream.size = size }
 
@@ -33,4 +34,10 @@ test "a stream that's full of the largest readings has sums that fit" {
   for part in [one.weight_squares, one.sum, one.squares.high, one.spread.high, one.spread.low] {
     expect part.checked_mul(stream.capacity >> top_level) is not none
   }
+}
+
+test "only the longest max_delay lowers the capacity" {
+  (max_delay, bits) = each((1, 36), (3 << 28, 36), ((3 << 28) + 1, 35), (1 << 32, 33))
+  sizes = Settings { max_delay, delays_per_level: 4 }.line_sizes()
+  expect Stream.new(sizes).capacity == 1 << bits
 }
